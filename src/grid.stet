@@ -1,0 +1,81 @@
+// The switches, and where the power gets to.
+//
+// Each district has one switch, and a line is closed while the switches at both of its ends are. A
+// switch can't close, or stay closed, without power. So the closed districts are the lit ones.
+import ./city { District, Plant, have_line }
+
+// Power gets to a district straight from the mill, or along a line from one of the `sources`.
+pub spec fn is_fed_by(sources: [District], district: District) -> Bool {
+  district == Plant.old_mill.district or any source in sources { have_line(source, district) }
+}
+
+// Each district is fed by those before it, so following the lines back always ends at the mill.
+spec fn leads_back_to_mill(order: [District]) -> Bool {
+  every i in 0..order.size {
+    order[i] == Plant.old_mill.district or any j in 0..i { have_line(order[j], order[i]) }
+  }
+}
+
+pub type Grid {
+  // In the order they were connected, with the most recent last.
+  pub readonly lit: List<District> = [],
+  // The same districts, in an order in which power can flow through them. The two differ once a
+  // district has lost its first feed, and lives on one that was connected after it.
+  pub readonly flow: List<District> = [],
+}
+  claim every district: District { @lit.has(district) == @flow.has(district) }
+  claim leads_back_to_mill(@flow)
+  claim every district: District { @lit.count(each => each == district) <= 1 }
+
+pub fn Grid.new() -> Grid { Grid {} }
+
+pub fn Grid.is_lit(self, district: District) -> Bool { @lit.has(district) }
+
+// Whether there's power at this district's switch.
+pub fn Grid.reaches(self, district: District) -> Bool {
+  claim result == is_fed_by(@lit, district)
+
+  can_feed(@lit, district)
+}
+
+pub fn Grid.close(edit self, district: District) {
+  require @reaches(district) and not @is_lit(district)
+  claim @lit == old @lit + [district]
+
+  @lit.push(district)
+  @flow.push(district)
+}
+
+// Darkens this district, and any others that have no other path to the mill.
+pub fn Grid.open(edit self, district: District) {
+  claim not @lit.has(district)
+  claim @lit == (old @lit).filter(each => @flow.has(each))
+  claim every other in old @lit {
+    if other != district and is_fed_by(@lit, other) { @lit.has(other) }
+  }
+
+  @flow = trace_from_mill(@lit.filter(each => each != district))
+  @lit.retain(each => @flow.has(each))
+}
+
+fn can_feed(sources: [District], district: District) -> Bool {
+  district == Plant.old_mill.district or sources.any(source => have_line(source, district))
+}
+
+// Returns those of the `closed` districts that power gets to, in the order that it does.
+fn trace_from_mill(closed: [District]) -> List<District> {
+  claim leads_back_to_mill(result)
+  claim every district in result { closed.has(district) }
+  claim every district in closed {
+    if is_fed_by(result, district) { result.has(district) }
+  }
+
+  var fed = List<District>()
+  loop {
+    invariant leads_back_to_mill(fed)
+    invariant every district in fed { closed.has(district) }
+
+    next = closed.first_where(each => not fed.has(each) and can_feed(fed, each)) else return fed
+    fed.push(next)
+  }
+}
