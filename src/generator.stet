@@ -1,0 +1,81 @@
+// One generator, which follows its throttle slowly. All power is in kilowatts.
+import ./city { Plant }
+
+// `ramp` is the most that the output rises in a minute. A generator draws `warm_up_draw` from the
+// grid for `warm_up_minutes` before it gives anything.
+pub data Rating { capacity: Int, ramp: Int, warm_up_minutes: Int, warm_up_draw: Int }
+
+pub table rating_of(plant: Plant) -> Rating {
+  :old_mill  => Rating { capacity: 2400, ramp: 24, warm_up_minutes: 0, warm_up_draw: 0 }
+  :gasworks  => Rating { capacity: 3000, ramp: 45, warm_up_minutes: 20, warm_up_draw: 200 }
+  :tide_race => Rating { capacity: 5000, ramp: 30, warm_up_minutes: 35, warm_up_draw: 300 }
+  :big_bess  => Rating { capacity: 8000, ramp: 35, warm_up_minutes: 60, warm_up_draw: 700 }
+}
+
+pub type Percent = Int where 0 <= it <= 100
+pub type State = off | warming(minutes_left: Int) | running
+pub type Nudge = up | down
+
+const throttle_step = 5
+
+pub type Generator {
+  pub readonly plant: Plant,
+  pub readonly state: State,
+  pub readonly throttle: Percent = 0,
+  pub readonly output: Int = 0,
+}
+  claim 0 <= @output <= rating_of(@plant).capacity
+  claim @state is :running or @output == 0
+
+// Only the mill is turning when the night begins.
+pub fn Generator.new(plant: Plant) -> Generator {
+  Generator { plant, state: if plant is :old_mill { :running } else { :off } }
+}
+
+pub fn Generator.rating(self) -> Rating { rating_of(@plant) }
+
+// The output that the throttle asks for.
+pub fn Generator.target(self) -> Int { @rating().capacity * @throttle / 100 }
+
+// What it takes from the grid.
+pub fn Generator.draw(self) -> Int {
+  if @state is :warming(_) { @rating().warm_up_draw } else { 0 }
+}
+
+pub fn Generator.start(edit self) {
+  require @state is :off
+
+  @state = :warming(@rating().warm_up_minutes)
+}
+
+pub fn Generator.stop(edit self) { self = Generator { plant: @plant, state: :off } }
+
+// The throttle can be set ahead of time, while the generator warms up.
+pub fn Generator.nudge(edit self, nudge: Nudge) {
+  if @state is :off { return }
+  @throttle = match nudge {
+    :up => min(@throttle + throttle_step, 100)
+    :down => max(@throttle - throttle_step, 0)
+  }
+}
+
+// The overspeed valve lets go of half the output, and pulls the throttle back to what's left.
+pub fn Generator.blow_valve(edit self) {
+  @output /= 2
+  left = @output * 100 / @rating().capacity
+  @throttle = min(@throttle, left - left % throttle_step)
+}
+
+// Runs for one minute. It slows down twice as fast as it speeds up.
+pub fn Generator.tick(edit self) {
+  claim @output <= old @output + @rating().ramp
+  claim (@output - @target()).abs() <= (old @output - @target()).abs()
+  claim if old @state is :running and old @output < @target() { @output > old @output }
+
+  ramp = @rating().ramp
+  match @state {
+    :off => {}
+    :warming(minutes) => @state = if minutes > 1 { :warming(minutes - 1) } else { :running }
+    :running => @output = @target().clamp(@output - 2 * ramp, @output + ramp)
+  }
+}
