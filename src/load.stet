@@ -1,0 +1,39 @@
+// What a district draws from the grid, in kilowatts.
+//
+// A home usually draws 1 kW. While it's dark its rooms cool and its fridge warms, so everything
+// switches on together when the power comes back. That's the surge, and it fades as the home
+// catches up.
+import ./city { District }
+
+// These are in watts for each home.
+const usual_draw = 1000
+const smallest_surge = 1000
+const surge_per_dark_minute = 4
+
+// The city wakes up this many minutes into the night, and draws more with each minute after it.
+pub const morning_rush = 480
+
+pub type Load { pub readonly district: District, surge_per_home: Int = smallest_surge }
+  claim @surge_per_home >= 0
+
+pub fn Load.new(district: District) -> Load { Load { district } }
+
+// What it draws on top of its usual load, or would if it were lit now.
+pub fn Load.surge(self) -> Int { @district.households * @surge_per_home / 1000 }
+
+pub fn Load.draw(self, minute: Int) -> Int {
+  // By 06:00 each home draws 300 W more.
+  rush = max(minute - morning_rush, 0) * 5 / 2
+  @district.households * (usual_draw + rush) / 1000 + @surge()
+}
+
+// Only time changes a surge, so flicking a switch between two ticks does nothing to it.
+pub fn Load.tick(edit self, is_lit: Bool) {
+  claim if is_lit { @surge() <= (old self).surge() } else { @surge() > (old self).surge() }
+
+  @surge_per_home = if is_lit {
+    @surge_per_home * 19 / 20
+  } else {
+    max(@surge_per_home, smallest_surge) + surge_per_dark_minute
+  }
+}
