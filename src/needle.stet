@@ -1,0 +1,32 @@
+// The needle, which rises when supply is above demand, and falls when it's below.
+//
+// It lags behind the balance, as the speed of a heavy flywheel would. That's what lets a player
+// bank a surplus, and spend it on a surge.
+
+// Something trips when the needle gets to either end of its dial.
+pub const dial_end = 1000
+pub const safe_band = 600
+
+// The needle comes to rest at the end of the dial if the imbalance stays at this percentage of the
+// running generators' capacity. So a larger grid is steadier.
+const imbalance_at_end = 14
+const lag_minutes = 14
+
+pub type Needle = Int where -dial_end <= it <= dial_end
+pub type Zone = low | safe | high
+
+pub fn zone_of(needle: Needle) -> Zone {
+  if needle < -safe_band { :low } else if needle > safe_band { :high } else { :safe }
+}
+
+// Where the needle is a minute later. `surplus` is supply less demand.
+pub fn swing(needle: Needle, surplus: Int, capacity: Int) -> Needle {
+  require capacity > 0
+
+  // Only a shortage takes it to the bottom, and only a surplus to the top.
+  claim if result == -dial_end { surplus < 0 }
+  claim if result == dial_end { surplus > 0 }
+
+  resting_point = surplus * dial_end * 100 / (imbalance_at_end * capacity)
+  (needle + (resting_point - needle) / lag_minutes).clamp(-dial_end, dial_end)
+}
