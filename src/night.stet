@@ -1,0 +1,142 @@
+// One night's game: what the player can do, and what happens in each tick, which is one minute.
+import arrays
+import ./city { District, Plant }
+import ./generator { Generator, Nudge }
+import ./grid { Grid }
+import ./load { Load }
+import ./needle { Needle, dial_end, swing }
+
+// From 20:00 to 06:00.
+pub const night_minutes = 600
+const reset_minutes = 30
+
+pub type Refusal = no_power(District) | resetting(District) | cut_off(Plant)
+
+pub type Event =
+  // The needle hit the bottom. `others` lost their path to the mill along with this district.
+  | tripped(District, others: Size)
+  // The needle hit the top.
+  | valve_blown(Plant)
+  | warmed_up(Plant)
+
+pub type Night {
+  pub readonly minute: Int = 0,
+  pub readonly score: Int = 0,
+  pub readonly needle: Needle = 0,
+  pub readonly grid: Grid,
+  pub readonly generators: [Generator; 4],
+  loads: [Load; 11],
+  // For each district, the minute from which its switch can be closed again after a trip.
+  resets_at: [Int; 11] = [0; 11],
+}
+  claim 0 <= @minute <= night_minutes
+  claim every i, each in @generators { Int(each.plant) == i }
+  // The grid traces each lit district back to the mill, so that's the running generator it needs.
+  claim @generators[Int(Plant.old_mill)].state is :running
+  // Any other generator is warming up or running only while power reaches it.
+  claim every each in @generators {
+    each.plant is :old_mill or each.state is :off or @grid.lit.has(each.plant.district)
+  }
+
+pub fn Night.new() -> Night {
+  claim result.score == 0 and result.grid.lit.is_empty()
+
+  Night {
+    grid: Grid.new(),
+    generators: arrays.map(Plant.all, plant => Generator.new(plant)),
+    loads: arrays.map(District.all, district => Load.new(district)),
+  }
+}
+
+pub fn Night.is_over(self) -> Bool { @minute == night_minutes }
+
+pub fn Night.generator(self, plant: Plant) -> Generator { @generators[Int(plant)] }
+
+pub fn Night.load(self, district: District) -> Load { @loads[Int(district)] }
+
+pub fn Night.minutes_to_reset(self, district: District) -> Int {
+  max(@resets_at[Int(district)] - @minute, 0)
+}
+
+pub fn Night.lit_households(self) -> Int { @grid.lit.sum(district => district.households) }
+
+pub fn Night.supply(self) -> Int { @generators.sum(each => each.output) }
+
+pub fn Night.demand(self) -> Int {
+  homes = @grid.lit.sum(district => @load(district).draw(@minute))
+  homes + @generators.sum(each => each.draw())
+}
+
+// The most that the running generators could give.
+pub fn Night.capacity(self) -> Int {
+  @generators.sum(each => if each.state is :running { each.rating().capacity } else { 0 })
+}
+
+// Closing a switch that's already closed does nothing, so a key that repeats is harmless.
+pub fn Night.close_switch(edit self, district: District) {
+  if @grid.is_lit(district) { return }
+  if not @grid.reaches(district) { fail Refusal.no_power(district) }
+  if @minutes_to_reset(district) > 0 { fail Refusal.resetting(district) }
+  @grid.close(district)
+}
+
+// Any generator that this cuts off from the mill stops.
+pub fn Night.open_switch(edit self, district: District) {
+  @grid.open(district)
+  for edit each in @generators {
+    if each.plant is not :old_mill and not @grid.is_lit(each.plant.district) { each.stop() }
+  }
+}
+
+// Does nothing to a generator that has already been started.
+pub fn Night.start_generator(edit self, plant: Plant) {
+  if @generator(plant).state is not :off { return }
+  if not @grid.is_lit(plant.district) { fail Refusal.cut_off(plant) }
+  @generators[Int(plant)].start()
+}
+
+pub fn Night.nudge_throttle(edit self, plant: Plant, nudge: Nudge) {
+  @generators[Int(plant)].nudge(nudge)
+}
+
+// Plays one minute. A district that trips in it earns nothing for it.
+pub fn Night.tick(edit self) -> List<Event> {
+  require not @is_over()
+
+  var events = @run_generators()
+  @needle = swing(@needle, @supply() - @demand(), @capacity())
+  if @needle == -dial_end { events.push(@trip_newest()) }
+  if @needle == dial_end { events.push(@blow_valve()) }
+
+  for edit each in @loads { each.tick(@grid.is_lit(each.district)) }
+  @score += @lit_households()
+  @minute += 1
+  events
+}
+
+fn Night.run_generators(edit self) -> List<Event> {
+  var events = List<Event>()
+  for edit each in @generators {
+    was_warming = each.state is :warming(_)
+    each.tick()
+    if was_warming and each.state is :running { events.push(:warmed_up(each.plant)) }
+  }
+
+  events
+}
+
+fn Night.trip_newest(edit self) -> Event {
+  newest = @grid.lit.last() else panic("the needle fell, though nothing drew power")
+  lit_before = @grid.lit.size
+  @open_switch(newest)
+  @resets_at[Int(newest)] = @minute + 1 + reset_minutes
+  :tripped(newest, lit_before - @grid.lit.size - 1)
+}
+
+// Venting takes the speed out of the flywheels, so one overspeed blows just one valve.
+fn Night.blow_valve(edit self) -> Event {
+  busiest = @generators.find_max_by(each => each.output) else panic("there are no generators")
+  @generators[busiest].blow_valve()
+  @needle = 0
+  :valve_blown(@generators[busiest].plant)
+}

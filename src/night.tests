@@ -1,0 +1,91 @@
+fn Night.wait(edit self, minutes: Int) -> List<Event> {
+  var events = List<Event>()
+  for _ in 0..minutes { events.append(@tick()) }
+  events
+}
+
+fn Night.set_throttle(edit self, plant: Plant, percent: Int) {
+  while @generator(plant).throttle < percent { @nudge_throttle(plant, :up) }
+  while @generator(plant).throttle > percent { @nudge_throttle(plant, :down) }
+}
+
+fn night_with(districts: [District]) -> Night {
+  var night = Night.new()
+  for district in districts { night.close_switch(district) }
+  night
+}
+
+test "a switch that's closed on an idle mill trips, and can't be closed for 30 minutes" {
+  var night = night_with([:alder_quay])
+  expect night.wait(8).is_empty()
+  expect night.tick() == [:tripped(:alder_quay, 0)]
+  expect night.grid.lit.is_empty() and night.score == 8 * 400
+
+  _ = night.wait(29)
+  expect night.close_switch(:alder_quay) fails :resetting(:alder_quay)
+  _ = night.tick()
+  expect night.close_switch(:alder_quay) succeeds
+}
+
+test "the same switch holds if the mill is given a head start" {
+  var night = Night.new()
+  night.set_throttle(:old_mill, 20)
+  expect night.wait(15).is_empty()
+  night.close_switch(:alder_quay)
+  expect night.wait(400).is_empty()
+  expect night.score == 400 * 400
+}
+
+test "districts trip one at a time, in the opposite order to how they were connected" {
+  var night = night_with([:alder_quay, :eelmarket, :bellfoot, :dyers_row])
+  expect night.wait(20) == [
+    :tripped(:dyers_row, 0),
+    :tripped(:bellfoot, 0),
+    :tripped(:eelmarket, 0),
+    :tripped(:alder_quay, 0),
+  ]
+}
+
+test "closing a closed switch doesn't make its district the newest" {
+  var night = night_with([:alder_quay, :bellfoot, :eelmarket, :bellfoot])
+  expect night.wait(20).first() == :tripped(:eelmarket, 0)
+}
+
+test "a trip takes down older districts that were living on the newest" {
+  var night = night_with([:alder_quay, :bellfoot, :foxglove, :juniper, :eelmarket, :inkwell])
+  night.open_switch(:bellfoot)
+  expect night.tick() == [:tripped(:inkwell, 2)]
+  expect night.grid.lit == [:alder_quay, :eelmarket]
+  expect night.minutes_to_reset(:inkwell) == 30 and night.minutes_to_reset(:juniper) == 0
+}
+
+test "a switch with no power at it is refused" {
+  var night = night_with([:alder_quay])
+  expect night.close_switch(:cockle_bay) fails :no_power(:cockle_bay)
+}
+
+test "a generator starts only once power reaches it, and stops when that goes" {
+  var night = night_with([:alder_quay, :eelmarket])
+  expect night.start_generator(:gasworks) fails :cut_off(:gasworks)
+  night.close_switch(:dyers_row)
+  night.start_generator(:gasworks)
+  expect night.generator(:gasworks).state == :warming(20)
+  expect night.demand() == 2 * (400 + 450 + 500) + 200
+
+  night.open_switch(:eelmarket)
+  expect night.generator(:gasworks).state == :off and night.grid.lit == [:alder_quay]
+}
+
+test "a full throttle with nothing to feed blows the valve" {
+  var night = Night.new()
+  night.set_throttle(:old_mill, 100)
+  expect night.wait(26) == [:valve_blown(:old_mill)]
+  expect night.needle == 0 and night.supply() == 312 and night.generator(:old_mill).throttle == 10
+}
+
+test "a night of doing nothing ends at dawn, with no points" {
+  var night = Night.new()
+  expect night.wait(599).is_empty() and not night.is_over()
+  _ = night.tick()
+  expect night.is_over() and night.score == 0
+}
