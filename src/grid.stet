@@ -46,13 +46,18 @@ pub fn Grid.close(edit self, district: District) {
   @flow.push(district)
 }
 
+// The opened district is dark, the rest keep their order, and each that can still be fed is lit.
+pub spec fn Grid.is_after_opening(self, before: Grid, opened: District) -> Bool {
+  not @lit.has(opened)
+    and @lit == before.lit.filter(each => @flow.has(each))
+    and every other in before.lit {
+      if other != opened and is_fed_by(@lit, other) { @lit.has(other) }
+    }
+}
+
 // Darkens this district, and any others that have no other path to the mill.
 pub fn Grid.open(edit self, district: District) {
-  claim not @lit.has(district)
-  claim @lit == (old @lit).filter(each => @flow.has(each))
-  claim every other in old @lit {
-    if other != district and is_fed_by(@lit, other) { @lit.has(other) }
-  }
+  claim @is_after_opening(old self, district)
 
   @flow = trace_from_mill(@lit.filter(each => each != district))
   @lit.retain(each => @flow.has(each))

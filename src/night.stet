@@ -1,8 +1,8 @@
 // One night's game: what the player can do, and what happens in each tick, which is one minute.
 import arrays
 import ./city { District, Plant }
-import ./generator { Generator, Nudge }
-import ./grid { Grid }
+import ./generator { Generator, Nudge, rating_of }
+import ./grid { Grid, is_fed_by }
 import ./load { Load }
 import ./needle { Needle, dial_end, swing }
 
@@ -31,6 +31,7 @@ pub type Night {
 }
   claim 0 <= @minute <= night_minutes
   claim every i, each in @generators { Int(each.plant) == i }
+  claim every i, each in @loads { Int(each.district) == i }
   // The grid traces each lit district back to the mill, so that's the running generator it needs.
   claim @generators[Int(Plant.old_mill)].state is :running
   // Any other generator is warming up or running only while power reaches it.
@@ -72,8 +73,29 @@ pub fn Night.capacity(self) -> Int {
   @generators.sum(each => if each.state is :running { each.rating().capacity } else { 0 })
 }
 
+// What the player does never changes the score, the clock, the needle or a surge, and never adds to
+// a generator's output. Only time does those.
+spec fn Night.is_same_moment_as(self, before: Night) -> Bool {
+  @score == before.score
+    and @minute == before.minute
+    and @needle == before.needle
+    and @loads == before.loads
+    and every i in 0..4 { @generators[i].output <= before.generators[i].output }
+}
+
 // Closing a switch that's already closed does nothing, so a key that repeats is harmless.
 pub fn Night.close_switch(edit self, district: District) {
+  claim @is_same_moment_as(old self)
+  claim succeeds
+    == ((old @grid).lit.has(district)
+      or is_fed_by((old @grid).lit, district) and old @resets_at[Int(district)] <= @minute)
+  claim @grid.lit
+    == if fails or (old @grid).lit.has(district) {
+      (old @grid).lit
+    } else {
+      (old @grid).lit + [district]
+    }
+
   if @grid.is_lit(district) { return }
   if not @grid.reaches(district) { fail Refusal.no_power(district) }
   if @minutes_to_reset(district) > 0 { fail Refusal.resetting(district) }
@@ -82,6 +104,9 @@ pub fn Night.close_switch(edit self, district: District) {
 
 // Any generator that this cuts off from the mill stops.
 pub fn Night.open_switch(edit self, district: District) {
+  claim @is_same_moment_as(old self)
+  claim @grid.is_after_opening(old @grid, district)
+
   @grid.open(district)
   for edit each in @generators {
     if each.plant is not :old_mill and not @grid.is_lit(each.plant.district) { each.stop() }
@@ -90,18 +115,40 @@ pub fn Night.open_switch(edit self, district: District) {
 
 // Does nothing to a generator that has already been started.
 pub fn Night.start_generator(edit self, plant: Plant) {
+  claim @is_same_moment_as(old self) and @grid == old @grid
+  claim if @grid.lit.has(plant.district) { succeeds and @generator(plant).state is not :off }
+
   if @generator(plant).state is not :off { return }
   if not @grid.is_lit(plant.district) { fail Refusal.cut_off(plant) }
   @generators[Int(plant)].start()
 }
 
 pub fn Night.nudge_throttle(edit self, plant: Plant, nudge: Nudge) {
+  claim @is_same_moment_as(old self) and @grid == old @grid
+
   @generators[Int(plant)].nudge(nudge)
 }
 
 // Plays one minute. A district that trips in it earns nothing for it.
 pub fn Night.tick(edit self) -> List<Event> {
   require not @is_over()
+  claim @minute == old @minute + 1
+  claim @score == old @score + @grid.lit.sum(district => district.households)
+
+  // The newest district trips when the needle hits the bottom, and nothing does at any other time.
+  claim if @needle == -dial_end {
+    (old @grid).lit.last() is some(newest) and @grid.is_after_opening(old @grid, newest)
+  } else {
+    @grid == old @grid
+  }
+
+  claim every plant: Plant {
+    @generator(plant).output <= (old self).generator(plant).output + rating_of(plant).ramp
+  }
+
+  claim every district: District {
+    if not @grid.lit.has(district) { @load(district).surge() > (old self).load(district).surge() }
+  }
 
   var events = @run_generators()
   @needle = swing(@needle, @supply() - @demand(), @capacity())

@@ -89,3 +89,69 @@ test "a night of doing nothing ends at dawn, with no points" {
   _ = night.tick()
   expect night.is_over() and night.score == 0
 }
+
+type Step = close(District) | open(District) | start(Plant) | throttle(Plant, Notch) | wait(Pause)
+type Notch = Int where 0 <= it <= 20
+type Pause = Int where 1 <= it <= 40
+
+// The lines of the map in city.stet, copied by eye, so that this shares nothing with the grid.
+const lines = ["ab", "bc", "ae", "bf", "cg", "de", "fg", "gh", "ei", "fj", "gk", "ij", "jk"]
+
+// Which of these closed switches the mill's power gets to, in the order given.
+fn powered(closed: [District]) -> List<District> {
+  var reached = closed.filter(district => district.key == 'a')
+  for _ in closed {
+    reached = closed.filter(to => {
+      reached.has(to) or reached.any(from => lines.any(line => {
+        line == "{from.key}{to.key}" or line == "{to.key}{from.key}"
+      }))
+    })
+  }
+
+  reached
+}
+
+test "the lights and the score agree with a plain list of switches" (
+  head_start: Size,
+  steps: List<Step>,
+) {
+  // Random switches are mostly refused, so begin with part of the city connected.
+  order: List<District> = [
+    :alder_quay,
+    :bellfoot,
+    :foxglove,
+    :juniper,
+    :eelmarket,
+    :inkwell,
+    :dyers_row,
+    :cockle_bay,
+    :glasshill,
+    :kiln_end,
+    :highspire,
+  ]
+  var closed = copy order.first_items(head_start % 12), score = 0
+  var night = night_with(closed)
+  for step in steps {
+    match step {
+      :close(district) => if not closed.has(district) {
+        if night.minutes_to_reset(district) == 0 { closed = powered(closed + [district]) }
+        night.close_switch(district) catch _ {}
+      }
+      :open(district) => {
+        closed = powered(closed.filter(each => each != district))
+        night.open_switch(district)
+      }
+      :start(plant) => night.start_generator(plant) catch _ {}
+      :throttle(plant, notch) => if night.generator(plant).state is not :off {
+        night.set_throttle(plant, notch * 5)
+      }
+      :wait(minutes) => for _ in 0..min(minutes, night_minutes - night.minute) {
+        _ = night.tick()
+        if night.needle == -1000 { closed = powered(closed[..closed.size - 1]) }
+        score += closed.sum(district => district.households)
+      }
+    }
+
+    expect night.grid.lit == closed and night.score == score
+  }
+}
