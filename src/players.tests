@@ -1,0 +1,94 @@
+// Whole nights, played by simple players. They keep the game's numbers honest: it has to be
+// possible to win at a person's speed, and timing has to matter.
+import random
+import ./city { District, Plant }
+import ./night { Night }
+
+const route: [District; 11] = [
+  :alder_quay,
+  :eelmarket,
+  :dyers_row,
+  :bellfoot,
+  :cockle_bay,
+  :glasshill,
+  :kiln_end,
+  :highspire,
+  :juniper,
+  :foxglove,
+  :inkwell,
+]
+
+data Outcome { score: Int, lit_at_dawn: Size, mishaps: Size }
+
+// `act` gets a turn once in each `pause` minutes.
+fn play(pause: Int, act: fn(edit Night)) -> Outcome {
+  var night = Night.new(), mishaps: Size = 0
+  while not night.is_over() {
+    if night.minute % pause == 0 { act(edit night) }
+    mishaps += night.tick().count(event => event is not :warmed_up(_))
+  }
+
+  Outcome { score: night.score, lit_at_dawn: night.grid.lit.size, mishaps }
+}
+
+fn start_generators(edit night: Night) {
+  for plant in Plant.all {
+    night.start_generator(plant) catch _ {}
+  }
+}
+
+// Sets every running generator to the same share of its capacity, to give about `power` in all.
+fn aim_for(edit night: Night, power: Int) {
+  percent = ((power * 20 + night.capacity() / 2) / night.capacity()).clamp(0, 20) * 5
+  for plant in Plant.all {
+    if night.generator(plant).state is not :running { continue }
+    while night.generator(plant).throttle < percent { night.nudge_throttle(plant, :up) }
+    while night.generator(plant).throttle > percent { night.nudge_throttle(plant, :down) }
+  }
+}
+
+// Throttles up, and closes the next switch once the needle gets to `cue`. With nothing left that
+// the generators could carry, it holds the needle level.
+fn follow_route(edit night: Night, cue: Int) {
+  start_generators(edit night)
+  next = route.first_where(district => not night.grid.is_lit(district))
+  if next is some(district)
+      and night.demand() + night.load(district).draw(night.minute) * 7 / 10 < night.capacity() {
+    if night.needle >= cue {
+      night.close_switch(district) catch _ {}
+    }
+
+    aim_for(edit night, night.capacity())
+  } else {
+    aim_for(edit night, night.demand() - night.needle * night.capacity() / 10_000)
+  }
+}
+
+// Three minutes pass in about a second.
+fn patient_player(cue: Int) -> Outcome { play(3, (edit night) => follow_route(edit night, cue)) }
+
+test "closing switches while the needle is high lights the whole city, and nothing trips" {
+  outcome = patient_player(each(400, 500, 600, 700))
+  expect outcome.lit_at_dawn == 11 and outcome.mishaps == 0
+}
+
+test "closing switches without waiting for the needle loses most of the night" {
+  hasty = patient_player(-1000)
+  expect hasty.score * 2 < patient_player(500).score
+}
+
+fn masher(seed: Int) -> Outcome {
+  var rng = random.new(seed)
+  play(1, (edit night) => {
+    start_generators(edit night)
+    aim_for(edit night, night.capacity())
+    night.close_switch(District.all[rng.below(11)]) catch _ {}
+  })
+}
+
+test "mashing keys at full throttle does worse, and on average gets less than half" {
+  scores = List.filled_by(30, seed => masher(seed).score)
+  patient = patient_player(500).score
+  expect scores.all(score => score < patient)
+  expect scores.sum() / scores.size < patient / 2
+}
