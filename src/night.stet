@@ -73,6 +73,9 @@ pub fn Night.capacity(self) -> Int {
   @generators.sum(each => if each.state is :running { each.rating().capacity } else { 0 })
 }
 
+// Where the present balance takes the needle in one minute.
+pub fn Night.next_needle(self) -> Needle { swing(@needle, @supply() - @demand(), @capacity()) }
+
 // What the player does never changes the score, the clock, the needle or a surge, and never adds to
 // a generator's output. Only time does those.
 spec fn Night.is_same_moment_as(self, before: Night) -> Bool {
@@ -151,7 +154,7 @@ pub fn Night.tick(edit self) -> List<Event> {
   }
 
   var events = @run_generators()
-  @needle = swing(@needle, @supply() - @demand(), @capacity())
+  @needle = @next_needle()
   if @needle == -dial_end { events.push(@trip_newest()) }
   if @needle == dial_end { events.push(@blow_valve()) }
 

@@ -1,0 +1,59 @@
+// What the player is told about something that has just happened.
+import ./city { District }
+import ./night { Event, Night, Refusal }
+
+pub type Tone = good | warning | bad
+pub data News { text: Text, tone: Tone }
+
+pub fn of_event(event: Event) -> News {
+  match event {
+    :tripped(district, 0) => News {
+      text: "The needle hit bottom. {district.title} tripped!",
+      tone: :bad,
+    }
+    :tripped(district, others) => News {
+      text: "{district.title} tripped, and took {others.with_noun("district", "districts")} with it!",
+      tone: :bad,
+    }
+    :valve_blown(plant) => News {
+      text: "Overspeed! {plant.title} blew its valve, and lost half its output.",
+      tone: :bad,
+    }
+    :warmed_up(plant) => News {
+      text: "{plant.title} is running. Press {plant.key} to take its throttle.",
+      tone: :good,
+    }
+  }
+}
+
+pub fn of_refusal(refusal: Refusal, night: Night) -> News {
+  text = match refusal {
+    :no_power(district) => "No power reaches {district.title}. Light a neighbor first."
+    :resetting(district) => {
+      ready = night.minute + night.minutes_to_reset(district)
+      "The switch at {district.title} tripped, and resets at {time_of_day(ready)}."
+    }
+    :cut_off(plant) => "{plant.title} can't start until {plant.district.title} is lit."
+  }
+
+  News { text, tone: :warning }
+}
+
+// Caps Lock is the likely cause.
+pub fn of_already_dark(district: District) -> News {
+  News {
+    text: "{district.title} is already dark. A small {district.key} lights it.",
+    tone: :warning,
+  }
+}
+
+pub fn time_of_day(minute: Int) -> Text {
+  "{((20 + minute / 60) % 24).zero_pad(2)}:{(minute % 60).zero_pad(2)}"
+}
+
+test time_of_day {
+  0   => "20:00"
+  239 => "23:59"
+  240 => "00:00"
+  600 => "06:00"
+}
