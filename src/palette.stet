@@ -12,3 +12,14 @@ pub const power = Style { color: :rgb(95, 205, 255) }
 pub const good = Style { color: :rgb(95, 215, 135) }
 pub const warning = Style { color: :rgb(255, 165, 60) }
 pub const bad = Style { color: :rgb(255, 90, 90), bold: true }
+pub const water = Style { color: :rgb(60, 110, 190) }
+
+pub const lit_wall: Color = :rgb(128, 86, 60)
+pub const dark_wall: Color = :rgb(44, 48, 72)
+
+pub const dark_plate = Style { ..muted, background: :rgb(28, 32, 52) }
+pub const ready_plate = Style { ..good, background: :rgb(20, 56, 44) }
+pub const tripped_plate = Style { ..bad, background: :rgb(72, 24, 32) }
+pub const lit_plate = Style { ..lamplight, background: :rgb(72, 54, 28) }
+pub const plant_plate = Style { ..power, background: :rgb(22, 52, 80) }
+pub const selected_plate = Style { ..bright, background: :rgb(22, 52, 80), reverse: true }

@@ -5,6 +5,7 @@ import ./app { App }
 import ./city { District, Plant, total_households }
 import ./desk
 import ./drawing { put_before, put_centered }
+import ./map
 import ./news { Tone, time_of_day }
 import ./palette
 
@@ -62,6 +63,7 @@ table key_help(phase: app.Phase) -> Str {
 
 fn draw_board(edit board: Frame, app: App) {
   draw_header(edit board, app)
+  map.draw(edit board, app.night, app.selected)
   desk.draw_dial(edit board, 17, app.night)
   desk.draw_throttle(edit board, 21, app.night.generator(app.selected))
   if app.news is some(latest) {

@@ -1,0 +1,38 @@
+fn map_after(districts: [District]) -> List<Text> {
+  var night = Night.new(), frame = Frame.new((80, 16))
+  for district in districts { night.close_switch(district) }
+  draw(edit frame, night, :old_mill)
+  frame.text().lines().map(line => "{line}")
+}
+
+fn are_adjacent(a: Tile, b: Tile) -> Bool {
+  (a.column - b.column).abs() + (a.row - b.row).abs() == 1
+}
+
+test "every line joins two tiles that are next to each other" {
+  for a in District.all {
+    for b in District.all {
+      if have_line(a, b) { expect are_adjacent(district_tile(a), district_tile(b)) }
+    }
+  }
+
+  expect Plant.all.all(plant => are_adjacent(plant_tile(plant), district_tile(plant.district)))
+}
+
+test "each tile has a place of its own, and its picture fits" {
+  tiles = District.all.map(each => district_tile(each)) + Plant.all.map(each => plant_tile(each))
+  expect Set.of(tiles.map(tile => (tile.column, tile.row))).size == tiles.size
+  expect tiles.all(tile => tile.picture.all(line => line.char_count() == tile_width))
+}
+
+test "windows light up, and lines show how far the power has got" {
+  rows = map_after([:alder_quay])
+  expect rows[3].contains(" ■■ ▄▄▄ ■■       ▐·▌▄▄ ···· ")
+  expect rows[4] == "  1 Old Mill  •━━━a Alder Quay────b Bellfoot  ┄┄┄┄c Cockle Bay┄┄┄┄3 Tide Race"
+  expect rows[5].words().list().join(" ") == "············ surge 400 › 1,100 kW 1,400 kW +5,000 kW"
+}
+
+test "a plant is marked as ready once power reaches it" {
+  expect not map_after([:alder_quay, :eelmarket])[15].contains("› +3,000 kW")
+  expect map_after([:alder_quay, :eelmarket, :dyers_row])[15].contains("› +3,000 kW")
+}
