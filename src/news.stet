@@ -2,7 +2,7 @@
 import ./city { District }
 import ./night { Event, Night, Refusal }
 
-pub type Tone = good | warning | bad
+pub type Tone = calm | good | warning | bad
 pub data News { text: Text, tone: Tone }
 
 pub fn of_event(event: Event) -> News {

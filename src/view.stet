@@ -1,12 +1,13 @@
 // How the screen is laid out, and what each key does.
 import extra/term_ui as ui
 import extra/tui { Frame, Style }
+import ./advice
 import ./app { App }
 import ./city { District, Plant, total_households }
 import ./desk
 import ./drawing { put_before, put_centered }
 import ./map
-import ./news { Tone, time_of_day }
+import ./news { News, Tone, time_of_day }
 import ./palette
 
 // One minute of the night.
@@ -49,6 +50,7 @@ fn handle_break(edit app: App) {
 }
 
 table style_of(tone: Tone) -> Style {
+  :calm    => palette.plain
   :good    => palette.good
   :warning => palette.warning
   :bad     => palette.bad
@@ -66,11 +68,13 @@ fn draw_board(edit board: Frame, app: App) {
   map.draw(edit board, app.night, app.selected)
   desk.draw_dial(edit board, 17, app.night)
   desk.draw_throttle(edit board, 21, app.night.generator(app.selected))
-  if app.news is some(latest) {
-    put_centered(edit board, 22, latest.text, style_of(latest.tone))
-  }
-
+  if app.news is some(latest) { put_news(edit board, 16, latest) }
+  put_news(edit board, 22, advice.for_player(app.night))
   put_centered(edit board, 23, key_help(app.phase), palette.muted)
+}
+
+fn put_news(edit board: Frame, row: Int, news: News) {
+  put_centered(edit board, row, news.text, style_of(news.tone))
 }
 
 fn draw_header(edit board: Frame, app: App) {

@@ -1,0 +1,84 @@
+// The line of coaching under the desk, which says what most needs doing.
+import ./city { District }
+import ./load { morning_rush }
+import ./needle { zone_of }
+import ./news { News, time_of_day }
+import ./night { Night, night_minutes }
+
+// The moment to close a switch is given away only while fewer districts than this are lit. After
+// that, judging it is the game.
+const coached_districts = 3
+
+// By now the worst of a surge is over.
+const minutes_to_look_ahead = 30
+
+pub fn for_player(night: Night) -> News {
+  if alarm(night) is some(text) { return News { text, tone: :warning } }
+  if opening(night) is some(text) { return News { text, tone: :good } }
+  News { text: general_advice(night), tone: :calm }
+}
+
+// The needle is outside the safe band, and isn't on its way back.
+fn alarm(night: Night) -> Text? {
+  match zone_of(night.needle) {
+    :low if night.next_needle() <= night.needle => {
+      newest = try night.grid.lit.last()
+      "Too little power! Throttle up, or {newest.title} will trip."
+    }
+    :high if night.next_needle() >= night.needle => if ready_districts(night).is_empty() {
+      "Too much power! Throttle down."
+    } else {
+      "Too much power! Close a switch, or throttle down."
+    }
+    else => none
+  }
+}
+
+// Something that it would pay to do now.
+fn opening(night: Night) -> Text? {
+  for generator in night.generators {
+    plant = generator.plant
+    if generator.state is :off and night.grid.is_lit(plant.district) {
+      return "Power has reached {plant.title}. Press {plant.key} to start it."
+    }
+  }
+
+  if night.grid.lit.size >= coached_districts { return none }
+  district = try ready_districts(night).first_where(each => would_hold(night, each))
+  "Now! Press {district.key} to light {district.title}."
+}
+
+fn general_advice(night: Night) -> Text {
+  is_all_lit = night.grid.lit.size == District.all.size
+  if night.grid.lit.is_empty() and night.generator(:old_mill).throttle < 25 {
+    "Hold ↑ to throttle up the Old Mill."
+  } else if is_all_lit and night.minute < morning_rush {
+    "Every home is lit! Hold it steady. The city wakes at {time_of_day(morning_rush)}."
+  } else if is_all_lit {
+    "The kettles are going on. Keep up with them until {time_of_day(night_minutes)}."
+  } else if night.supply() == night.capacity() {
+    "Your generators are flat out. Let the surges fade, or bring in another."
+  } else {
+    "Throttle up, and close a switch marked › as the needle swings high."
+  }
+}
+
+fn ready_districts(night: Night) -> List<District> {
+  District.all.filter(district => {
+    not night.grid.is_lit(district)
+      and night.grid.reaches(district)
+      and night.minutes_to_reset(district) == 0
+  })
+}
+
+// Plays ahead on a copy, with the throttles left as they are.
+fn would_hold(night: Night, district: District) -> Bool {
+  var future = copy night
+  future.close_switch(district) catch _ { return false }
+  for _ in 0..minutes_to_look_ahead {
+    if future.is_over() { break }
+    if future.tick().any(event => event is :tripped(_, _)) { return false }
+  }
+
+  true
+}

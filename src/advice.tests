@@ -1,0 +1,52 @@
+import ./night { Event }
+
+fn night_at_full_throttle() -> Night {
+  var night = Night.new()
+  for _ in 0..20 { night.nudge_throttle(:old_mill, :up) }
+  night
+}
+
+fn night_with(districts: [District]) -> Night {
+  var night = Night.new()
+  for district in districts { night.close_switch(district) }
+  night
+}
+
+test "a new player is told to throttle up first" {
+  expect for_player(Night.new()).text == "Hold ↑ to throttle up the Old Mill."
+}
+
+test "a player who obeys each cue, even two seconds late, lights three districts without a trip" {
+  delay = each(0..=7)
+  var night = night_at_full_throttle(), events = List<Event>()
+  while night.grid.lit.size < 3 {
+    advice = for_player(night).text
+    cued = District.all.first_where(each => advice.starts_with("Now! Press {each.key}"))
+    if cued is some(district) {
+      for _ in 0..delay { events.append(night.tick()) }
+      night.close_switch(district)
+    }
+
+    events.append(night.tick())
+  }
+
+  for _ in 0..20 { events.append(night.tick()) }
+  expect events.is_empty() and not for_player(night).text.starts_with("Now!")
+}
+
+test "a low needle names the district that's next to trip" {
+  var night = night_with([:alder_quay, :eelmarket])
+  for _ in 0..2 { _ = night.tick() }
+  expect for_player(night).text == "Too little power! Throttle up, or Eelmarket will trip."
+}
+
+test "a high needle is warned of before the valve blows" {
+  var night = night_at_full_throttle()
+  for _ in 0..20 { expect night.tick().is_empty() }
+  expect for_player(night).text == "Too much power! Close a switch, or throttle down."
+}
+
+test "a generator that power has reached is pointed out" {
+  night = night_with([:alder_quay, :bellfoot, :cockle_bay])
+  expect for_player(night).text == "Power has reached Tide Race. Press 3 to start it."
+}
