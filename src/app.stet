@@ -35,6 +35,10 @@ pub fn App.pause(edit self) {
   if @phase is :playing { @phase = :paused }
 }
 
+pub fn App.show_briefing(edit self) {
+  if @phase is :playing | :paused { @phase = :briefing }
+}
+
 pub fn App.restart(edit self) { self = App { night: Night.new(), phase: :playing } }
 
 // Commands only count while the clock runs, so a pause can't be used to time a switch.

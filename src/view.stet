@@ -3,6 +3,7 @@ import extra/term_ui as ui
 import extra/tui { Frame, Style }
 import ./advice
 import ./app { App }
+import ./briefing
 import ./city { District, Plant, total_households }
 import ./desk
 import ./drawing { put_before, put_centered }
@@ -14,15 +15,43 @@ import ./palette
 const tick = 300ms
 
 const board_columns = 80
+const board_rows = 24
 
 // This runs again after every key or timer, so change the state only inside a handler, such as
 // `if ui.is_pressed(…)` or `if ui.every(…)`.
 pub fn show(edit app: App) {
   ui.column(height: :fill, style: Style { background: palette.sky }, () => {
-    ui.canvas((edit frame) => draw_board(edit frame, app))
+    ui.with_size((columns, rows) => {
+      if columns >= board_columns and rows >= board_rows {
+        show_game(edit app)
+      } else {
+        ask_for_room(edit app, columns, rows)
+      }
+    })
+  })
+}
+
+fn show_game(edit app: App) {
+  ui.canvas((edit frame) => {
+    var board = Frame.new((board_columns, board_rows))
+    draw_board(edit board, app)
+    left = max(frame.columns - board_columns, 0) / 2
+    frame.put_frame(left, max(frame.rows - board_rows, 0) / 2, board)
   })
 
+  if ui.is_pressed(:char('?')) { app.show_briefing() }
   if app.phase is :playing { handle_play(edit app) } else { handle_break(edit app) }
+}
+
+// The night mustn't run on while it can't be seen, or start again before the player is ready.
+fn ask_for_room(edit app: App, columns: Size, rows: Size) {
+  app.pause()
+  needs = "This game needs {board_columns} columns and {board_rows} rows"
+  ui.text(
+    "{needs}, and has {columns} by {rows}. Enlarge the window, or press q.",
+    style: palette.plain,
+  )
+  if ui.is_pressed(:char('q')) { ui.quit() }
 }
 
 fn handle_play(edit app: App) {
@@ -57,9 +86,9 @@ table style_of(tone: Tone) -> Style {
 }
 
 table key_help(phase: app.Phase) -> Str {
-  :briefing => "Space begin   q quit"
+  :briefing => "Space play   q quit"
   :playing  => "↑↓ throttle   1-4 generator   a-k close switch   A-K open it   Space pause"
-  :paused   => "Space go on   r start again   q quit"
+  :paused   => "Space go on   ? how to play   r start again   q quit"
   :morning  => "r another night   q quit"
 }
 
@@ -69,7 +98,13 @@ fn draw_board(edit board: Frame, app: App) {
   desk.draw_dial(edit board, 17, app.night)
   desk.draw_throttle(edit board, 21, app.night.generator(app.selected))
   if app.news is some(latest) { put_news(edit board, 16, latest) }
-  put_news(edit board, 22, advice.for_player(app.night))
+  match app.phase {
+    :briefing => briefing.draw(edit board)
+    :playing => put_news(edit board, 22, advice.for_player(app.night))
+    :paused => put_centered(edit board, 22, "PAUSED", palette.bright)
+    :morning => {}
+  }
+
   put_centered(edit board, 23, key_help(app.phase), palette.muted)
 }
 

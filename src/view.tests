@@ -17,6 +17,12 @@ fn Player.press(edit self, keys: Str) {
   _ = @screen()
 }
 
+// The real event loop redraws as soon as the window changes.
+fn Player.resize(edit self, size: (Int, Int)) {
+  @session.resize(size)
+  _ = @screen()
+}
+
 fn Player.wait(edit self, minutes: Int) {
   for _ in 0..minutes {
     @session.advance(300ms)
@@ -102,4 +108,40 @@ test "the night ends at 06:00, and r begins another" {
   expect player.app.phase == :morning and player.screen().contains("06:00")
   player.press("r")
   expect player.app.phase == :playing and player.app.night == App.new().night
+}
+
+test "the briefing comes first, and ? brings it back and stops the clock" {
+  var player = after_keys("")
+  expect player.screen().contains("LIGHTS BACK BY MORNING")
+  player.press(" a")
+  expect not player.screen().contains("LIGHTS BACK BY MORNING")
+  player.press("?")
+  player.wait(5)
+  expect player.screen().contains("LIGHTS BACK BY MORNING") and player.app.night.minute == 0
+  player.press(" ")
+  expect player.app.phase == :playing and player.app.night.grid.lit == [:alder_quay]
+}
+
+test "a window that's too small pauses the game, and asks for more room" {
+  var player = after_keys(" ")
+  player.resize(each((79, 24), (80, 23)))
+  player.wait(5)
+  player.press(" a")
+  expect player.screen().contains("needs 80 columns and 24 rows")
+  player.resize((80, 24))
+  player.wait(5)
+  expect player.screen().contains("PAUSED") and player.app.night == App.new().night
+}
+
+test "q quits even in a tiny window" {
+  var player = after_keys(" ")
+  player.resize(each((1, 1), (20, 5)))
+  player.press("q")
+  expect player.session.has_quit()
+}
+
+test "the game is centered in a large window" {
+  var player = after_keys("")
+  player.resize((120, 40))
+  expect player.screen().lines()[8].starts_with(" ".repeat(22) + "TALLOWMERE")
 }

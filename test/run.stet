@@ -29,7 +29,7 @@ fn main() {
   :started(child) = exec.start(program, options) else panic("it didn't start")
   terminal = Exec.stream(child, :input) else panic("it has no terminal")
   var screen = tui.Pane.new(80, 24, 0)
-  wait_for(terminal, edit screen, "Space begin")
+  wait_for(terminal, edit screen, "LIGHTS BACK BY MORNING")
   terminal.add(" a".bytes)
   wait_for(terminal, edit screen, "400 of 13,200 homes lit")
   wait_for(terminal, edit screen, "Alder Quay tripped!")

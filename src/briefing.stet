@@ -1,0 +1,35 @@
+// The card that explains the game. It covers the map, and leaves the desk in view.
+import extra/tui { Frame, Style }
+import ./drawing { put_centered }
+import ./palette
+
+const width = 68
+
+const lines: List<(Text, Text)> = [
+  ("", "Tallowmere is dark, and only the Old Mill is turning."),
+  ("", "Each lit home earns you a point a minute until 06:00."),
+  ("", ""),
+  ("↑ ↓", "Move the throttle. A generator follows it slowly."),
+  ("a-k", "Close a district's switch while the needle is high."),
+  ("", "The longer it's been dark, the harder it surges."),
+  ("1-4", "Take a generator, or start one that power has reached."),
+  ("", ""),
+  ("", "Keep the needle in the solid band. At TRIP you lose the"),
+  ("", "newest district, and at BLOW half a generator's output."),
+]
+
+pub fn draw(edit board: Frame) {
+  var card = Frame.new((width, lines.size + 4))
+  inside = width - 2
+  card.put(0, 0, "╭{"─".repeat(inside)}╮", palette.muted)
+  for row in 1..card.rows - 1 { card.put(0, row, "│{" ".repeat(inside)}│", palette.muted) }
+  card.put(0, card.rows - 1, "╰{"─".repeat(inside)}╯", palette.muted)
+
+  put_centered(edit card, 0, " LIGHTS BACK BY MORNING ", Style { ..palette.lamplight, bold: true })
+  for i, (keys, text) in lines {
+    card.put(3, i + 2, keys, Style { ..palette.good, bold: true })
+    card.put(9, i + 2, text, palette.plain)
+  }
+
+  board.put_frame((board.columns - width) / 2, 2, card)
+}
