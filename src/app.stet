@@ -3,6 +3,7 @@ import ./city { District, Plant }
 import ./generator { Nudge }
 import ./news { News }
 import ./night { Night }
+import ./report { Logbook }
 
 pub type Phase = briefing | playing | paused | morning
 
@@ -20,6 +21,9 @@ pub type App {
   pub readonly night: Night,
   pub readonly phase: Phase = :briefing,
   pub readonly selected: Plant = :old_mill,
+  pub readonly log: Logbook = Logbook.new(),
+  // The highest score of the earlier nights that were played to the end.
+  pub readonly best: Int? = none,
   pub readonly news: News? = none,
   news_ends: Int = 0,
 }
@@ -39,7 +43,10 @@ pub fn App.show_briefing(edit self) {
   if @phase is :playing | :paused { @phase = :briefing }
 }
 
-pub fn App.restart(edit self) { self = App { night: Night.new(), phase: :playing } }
+pub fn App.restart(edit self) {
+  best = if @phase is :morning { max(@best else 0, @night.score) } else { @best }
+  self = App { night: Night.new(), phase: :playing, best }
+}
 
 // Commands only count while the clock runs, so a pause can't be used to time a switch.
 pub fn App.obey(edit self, command: Command) {
@@ -69,6 +76,7 @@ pub fn App.tick(edit self) {
   if @phase is not :playing { return }
 
   events = @night.tick()
+  @log.record(@night, events)
   if @night.is_over() { @phase = :morning }
   if @night.minute >= @news_ends { @news = none }
   if events.last() is some(event) { @announce(news.of_event(event)) }

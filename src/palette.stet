@@ -1,7 +1,13 @@
 // The colors. Nothing is shown by color alone, so the game can be played with NO_COLOR set.
 import extra/tui { Color, Style }
 
-pub const sky: Color = :rgb(12, 14, 30)
+const dawn_minutes = 90
+
+// The sky pales toward the end of the night.
+pub fn sky(minutes_left: Int) -> Color {
+  light = max(dawn_minutes - minutes_left, 0)
+  :rgb(u8(12 + light / 4), u8(14 + light / 10), u8(30 + light / 4))
+}
 
 pub const plain = Style { color: :rgb(205, 210, 225) }
 pub const bright = Style { color: :rgb(255, 255, 255), bold: true }
@@ -12,6 +18,7 @@ pub const power = Style { color: :rgb(95, 205, 255) }
 pub const good = Style { color: :rgb(95, 215, 135) }
 pub const warning = Style { color: :rgb(255, 165, 60) }
 pub const bad = Style { color: :rgb(255, 90, 90), bold: true }
+pub const timeline = Style { color: :rgb(170, 135, 70) }
 pub const water = Style { color: :rgb(60, 110, 190) }
 
 pub const lit_wall: Color = :rgb(128, 86, 60)

@@ -9,7 +9,9 @@ import ./desk
 import ./drawing { put_before, put_centered }
 import ./map
 import ./news { News, Tone, time_of_day }
+import ./night { Night, night_minutes }
 import ./palette
+import ./report
 
 // One minute of the night.
 const tick = 300ms
@@ -20,7 +22,8 @@ const board_rows = 24
 // This runs again after every key or timer, so change the state only inside a handler, such as
 // `if ui.is_pressed(…)` or `if ui.every(…)`.
 pub fn show(edit app: App) {
-  ui.column(height: :fill, style: Style { background: palette.sky }, () => {
+  sky = palette.sky(night_minutes - app.night.minute)
+  ui.column(height: :fill, style: Style { background: sky }, () => {
     ui.with_size((columns, rows) => {
       if columns >= board_columns and rows >= board_rows {
         show_game(edit app)
@@ -93,35 +96,42 @@ table key_help(phase: app.Phase) -> Str {
 }
 
 fn draw_board(edit board: Frame, app: App) {
-  draw_header(edit board, app)
+  draw_header(edit board, app.night)
+  report.draw_timeline(edit board, 1, app.log)
   map.draw(edit board, app.night, app.selected)
+  put_centered(edit board, 23, key_help(app.phase), palette.muted)
+  match app.phase {
+    :briefing => {
+      draw_desk(edit board, app)
+      briefing.draw(edit board)
+    }
+    :playing => {
+      draw_desk(edit board, app)
+      put_news(edit board, 22, advice.for_player(app.night))
+    }
+    :paused => {
+      draw_desk(edit board, app)
+      put_centered(edit board, 22, "PAUSED", palette.bright)
+    }
+    :morning => report.draw_morning(edit board, 17, app.night, app.log, app.best)
+  }
+}
+
+fn draw_desk(edit board: Frame, app: App) {
+  if app.news is some(latest) { put_news(edit board, 16, latest) }
   desk.draw_dial(edit board, 17, app.night)
   desk.draw_throttle(edit board, 21, app.night.generator(app.selected))
-  if app.news is some(latest) { put_news(edit board, 16, latest) }
-  match app.phase {
-    :briefing => briefing.draw(edit board)
-    :playing => put_news(edit board, 22, advice.for_player(app.night))
-    :paused => put_centered(edit board, 22, "PAUSED", palette.bright)
-    :morning => {}
-  }
-
-  put_centered(edit board, 23, key_help(app.phase), palette.muted)
 }
 
 fn put_news(edit board: Frame, row: Int, news: News) {
   put_centered(edit board, row, news.text, style_of(news.tone))
 }
 
-fn draw_header(edit board: Frame, app: App) {
+fn draw_header(edit board: Frame, night: Night) {
   board.put(2, 0, "TALLOWMERE", palette.muted)
-  board.put(14, 0, time_of_day(app.night.minute), palette.bright)
-  homes = "{app.night.lit_households().with_commas()} of {total_households.with_commas()} homes lit"
+  board.put(14, 0, time_of_day(night.minute), palette.bright)
+  homes = "{night.lit_households().with_commas()} of {total_households.with_commas()} homes lit"
   put_centered(edit board, 0, homes, palette.lamplight)
-  put_before(
-    edit board,
-    board_columns - 2,
-    0,
-    "score {app.night.score.with_commas()}",
-    palette.bright,
-  )
+  score = "score {night.score.with_commas()}"
+  put_before(edit board, board_columns - 2, 0, score, palette.bright)
 }

@@ -145,3 +145,20 @@ test "the game is centered in a large window" {
   player.resize((120, 40))
   expect player.screen().lines()[8].starts_with(" ".repeat(22) + "TALLOWMERE")
 }
+
+test "the morning report counts mishaps, and remembers the best finished night" {
+  var player = after_keys(" a")
+  player.wait(600)
+  expect player.screen().contains("3,200 household minutes of light. Your rank: Candle Seller")
+  expect player.screen().contains("1 trip and 0 blown valves.")
+
+  player.press("r{up.repeat(20)}")
+  player.wait(600)
+  expect player.screen().contains("0 trips and 1 blown valve. Your best is 3,200.")
+
+  player.press("r r{up.repeat(4)}")
+  player.wait(15)
+  player.press("a")
+  player.wait(585)
+  expect player.screen().contains("That's your best night yet!")
+}

@@ -1,0 +1,26 @@
+import ./city { District }
+
+test rank_of {
+  0         => "Candle Seller"
+  999_999   => "Candle Seller"
+  1_000_000 => "Fuse Changer"
+  4_999_999 => "Chief Engineer"
+  5_000_000 => "Bringer of Dawn"
+}
+
+test "the timeline grows with the light, and marks a collapse" {
+  var frame = Frame.new((80, 1))
+  lit_homes = [0, 6600, 13_200, 13_200].flat_map(homes => List.filled(8, homes)) + [400]
+  draw_timeline(edit frame, 0, Logbook { lit_homes })
+  expect frame.text().trim() == "▁▄▇▇▁{"·".repeat(70)}☼"
+}
+
+test "the report says since when every home has been lit" {
+  var night = Night.new()
+  for district in [District.alder_quay, :eelmarket] { night.close_switch(district) }
+  for district in District.all { night.close_switch(district) }
+  log = Logbook { lit_homes: [400, 13_200, 400, 13_200, 13_200] }
+  expect outcome(night, log) == "The lights are back! Every home has been lit since 20:03."
+  night.open_switch(:highspire)
+  expect outcome(night, log) == "The sun is up, and 2,900 homes are still dark."
+}
