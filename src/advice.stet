@@ -9,6 +9,9 @@ import ./night { Night, night_minutes }
 // that, judging it is the game.
 const coached_districts = 3
 
+// A switch may hold earlier than this, but the lesson is to wait for the needle.
+const lowest_cue = 200
+
 // By now the worst of a surge is over.
 const minutes_to_look_ahead = 30
 
@@ -43,7 +46,7 @@ fn opening(night: Night) -> Text? {
     }
   }
 
-  if night.grid.lit.size >= coached_districts { return none }
+  if night.grid.lit.size >= coached_districts or night.needle < lowest_cue { return none }
   district = try ready_districts(night).first_where(each => would_hold(night, each))
   "Now! Press {district.key} to light {district.title}."
 }
@@ -52,6 +55,8 @@ fn general_advice(night: Night) -> Text {
   is_all_lit = night.grid.lit.size == District.all.size
   if night.grid.lit.is_empty() and night.generator(:old_mill).throttle < 25 {
     "Hold ↑ to throttle up the Old Mill."
+  } else if zone_of(night.needle) is :low {
+    "The needle is coming back. Let it recover."
   } else if is_all_lit and night.minute < morning_rush {
     "Every home is lit! Hold it steady. The city wakes at {time_of_day(morning_rush)}."
   } else if is_all_lit {

@@ -23,6 +23,7 @@ test "a player who obeys each cue, even two seconds late, lights three districts
     advice = for_player(night).text
     cued = District.all.first_where(each => advice.starts_with("Now! Press {each.key}"))
     if cued is some(district) {
+      expect night.needle >= 200
       for _ in 0..delay { events.append(night.tick()) }
       night.close_switch(district)
     }
@@ -38,6 +39,13 @@ test "a low needle names the district that's next to trip" {
   var night = night_with([:alder_quay, :eelmarket])
   for _ in 0..2 { _ = night.tick() }
   expect for_player(night).text == "Too little power! Throttle up, or Eelmarket will trip."
+}
+
+test "a low needle that's recovering is no time to close a switch" {
+  var night = night_with([:alder_quay])
+  for _ in 0..10 { _ = night.tick() }
+  for _ in 0..5 { night.nudge_throttle(:old_mill, :up) }
+  expect for_player(night).text == "The needle is coming back. Let it recover."
 }
 
 test "a high needle is warned of before the valve blows" {
