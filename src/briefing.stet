@@ -3,7 +3,7 @@ import extra/tui { Frame, Style }
 import ./drawing { put_centered }
 import ./palette
 
-const width = 68
+const width = 76
 
 const lines: List<(Text, Text)> = [
   ("", "Tallowmere is dark, and only the Old Mill is turning."),
@@ -27,8 +27,8 @@ pub fn draw(edit board: Frame) {
 
   put_centered(edit card, 0, " LIGHTS BACK BY MORNING ", Style { ..palette.lamplight, bold: true })
   for i, (keys, text) in lines {
-    card.put(3, i + 2, keys, Style { ..palette.good, bold: true })
-    card.put(9, i + 2, text, palette.plain)
+    card.put(7, i + 2, keys, Style { ..palette.good, bold: true })
+    card.put(13, i + 2, text, palette.plain)
   }
 
   board.put_frame((board.columns - width) / 2, 2, card)

@@ -193,7 +193,7 @@ fn picture_cell(char: Char, place: Int, night: Night, is_lit: Bool) -> (Text, St
     // The lights sag and flicker when the needle is low, as a warning.
     '#' if zone_of(night.needle) is :low and beat % 3 != 0 =>
       ("▫", Style { ..palette.warning, background: wall })
-    '#' => ("■", Style { ..palette.lamplight, background: wall })
+    '#' => ("▪", Style { ..palette.lamplight, background: wall })
     '@' if is_lit =>
       (if beat % 2 == 0 { "+" } else { "×" }, Style { ..palette.bright, background: wall })
     '@' => ("+", Style { ..palette.faint, background: wall })

@@ -27,7 +27,7 @@ test "each tile has a place of its own, and its picture fits" {
 
 test "windows light up, and lines show how far the power has got" {
   rows = map_after([:alder_quay])
-  expect rows[3].contains(" ■■ ▄▄▄ ■■       ▐·▌▄▄ ···· ")
+  expect rows[3].contains(" ▪▪ ▄▄▄ ▪▪       ▐·▌▄▄ ···· ")
   expect rows[4] == "  1 Old Mill  •━━━a Alder Quay────b Bellfoot  ┄┄┄┄c Cockle Bay┄┄┄┄3 Tide Race"
   expect rows[5].words().list().join(" ") == "············ surge 400 › 1,100 kW 1,400 kW +5,000 kW"
 }

@@ -11,8 +11,8 @@ pub fn sky(minutes_left: Int) -> Color {
 
 pub const plain = Style { color: :rgb(205, 210, 225) }
 pub const bright = Style { color: :rgb(255, 255, 255), bold: true }
-pub const muted = Style { color: :rgb(128, 136, 165) }
-pub const faint = Style { color: :rgb(84, 90, 120) }
+pub const muted = Style { color: :rgb(146, 148, 156) }
+pub const faint = Style { color: :rgb(96, 98, 106) }
 pub const lamplight = Style { color: :rgb(255, 214, 102) }
 pub const power = Style { color: :rgb(95, 205, 255) }
 pub const good = Style { color: :rgb(95, 215, 135) }
@@ -24,9 +24,12 @@ pub const water = Style { color: :rgb(60, 110, 190) }
 pub const lit_wall: Color = :rgb(128, 86, 60)
 pub const dark_wall: Color = :rgb(44, 48, 72)
 
-pub const dark_plate = Style { ..muted, background: :rgb(28, 32, 52) }
-pub const ready_plate = Style { ..good, background: :rgb(20, 56, 44) }
-pub const tripped_plate = Style { ..bad, background: :rgb(72, 24, 32) }
-pub const lit_plate = Style { ..lamplight, background: :rgb(72, 54, 28) }
-pub const plant_plate = Style { ..power, background: :rgb(22, 52, 80) }
-pub const selected_plate = Style { ..bright, background: :rgb(22, 52, 80), reverse: true }
+// A tinted plate would turn the same color as its text on a terminal with only 16 colors.
+const plate: Color = :rgb(36, 36, 38)
+
+pub const dark_plate = Style { ..muted, background: plate }
+pub const ready_plate = Style { ..good, background: plate }
+pub const tripped_plate = Style { ..bad, background: plate }
+pub const lit_plate = Style { ..lamplight, background: plate }
+pub const plant_plate = Style { ..power, background: plate }
+pub const selected_plate = Style { ..bright, background: plate, reverse: true }
