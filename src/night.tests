@@ -83,6 +83,28 @@ test "a full throttle with nothing to feed blows the valve" {
   expect night.needle == 0 and night.supply() == 312 and night.generator(:old_mill).throttle == 10
 }
 
+// Runs just the generators, so that nothing trips on the way.
+fn night_with_gasworks_at(percent: Int) -> Night {
+  var night = night_with([:alder_quay, :eelmarket, :dyers_row])
+  night.start_generator(:gasworks)
+  night.set_throttle(:old_mill, 25)
+  night.set_throttle(:gasworks, percent)
+  for _ in 0..100 { _ = night.run_generators() }
+  night
+}
+
+test "the valve that blows is on the generator that gives the most" {
+  var night = night_with_gasworks_at(100)
+  expect night.wait(30).first() == :valve_blown(:gasworks)
+  expect night.generator(:old_mill).output == 600
+}
+
+test "a trip stops the generator behind the district that tripped" {
+  var night = night_with_gasworks_at(10)
+  expect night.wait(30).first() == :tripped(:dyers_row, 0)
+  expect night.generator(:gasworks) == Generator.new(:gasworks)
+}
+
 test "a night of doing nothing ends at dawn, with no points" {
   var night = Night.new()
   expect night.wait(599).is_empty() and not night.is_over()

@@ -92,3 +92,10 @@ test "mashing keys at full throttle does worse, and on average gets less than ha
   expect scores.all(score => score < patient)
   expect scores.sum() / scores.size < patient / 2
 }
+
+test "bolder timing can earn the top rank" { expect patient_player(200).score >= 5_000_000 }
+
+test "a player who wastes the first two hours isn't stuck, and lights all but one district" {
+  outcome = play(3, (edit night) => if night.minute >= 120 { follow_route(edit night, 700) })
+  expect outcome.lit_at_dawn == 10 and outcome.mishaps == 0
+}

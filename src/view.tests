@@ -162,3 +162,26 @@ test "the morning report counts mishaps, and remembers the best finished night" 
   player.wait(585)
   expect player.screen().contains("That's your best night yet!")
 }
+
+type Burst { keys: List<u8>, minutes: Minutes }
+type Minutes = Int where 0 <= it <= 15
+
+test "whatever is typed, the screen shows the score, the needle and the news" (
+  bursts: List<Burst>,
+) {
+  var player = after_keys(" {up.repeat(10)}")
+  for burst in bursts.first_items(8) {
+    for choice in burst.keys.first_items(8) {
+      events = player.session.active_events()
+      player.session.send_event(events[choice % events.size])
+      _ = player.screen()
+      if player.session.has_quit() { return }
+    }
+
+    player.wait(burst.minutes)
+    screen = player.screen()
+    expect screen.contains("score {player.app.night.score.with_commas()}\n")
+    expect screen.count("▼") == 1
+    if player.app.news is some(latest) { expect screen.contains(latest.text) }
+  }
+}
