@@ -1,5 +1,4 @@
 // One night's game: what the player can do, and what happens in each tick, which is one minute.
-import arrays
 import ./city { District, Plant }
 import ./generator { Generator, Nudge, rating_of }
 import ./grid { Grid, is_fed_by }
@@ -24,12 +23,14 @@ pub type Night {
   pub readonly score: Int = 0,
   pub readonly needle: Needle = 0,
   pub readonly grid: Grid,
-  pub readonly generators: [Generator; 4],
-  loads: [Load; 11],
+  pub readonly generators: List<Generator>,
+  loads: List<Load>,
   // For each district, the minute from which its switch can be closed again after a trip.
-  resets_at: [Int; 11] = [0; 11],
+  resets_at: List<Int>,
 }
   claim 0 <= @minute <= night_minutes
+  claim @generators.size == Plant.all.size
+  claim @loads.size == District.all.size and @resets_at.size == District.all.size
   claim every i, each in @generators { Int(each.plant) == i }
   claim every i, each in @loads { Int(each.district) == i }
   // The grid traces each lit district back to the mill, so that's the running generator it needs.
@@ -44,8 +45,9 @@ pub fn Night.new() -> Night {
 
   Night {
     grid: Grid.new(),
-    generators: arrays.map(Plant.all, plant => Generator.new(plant)),
-    loads: arrays.map(District.all, district => Load.new(district)),
+    generators: Plant.all.map(plant => Generator.new(plant)),
+    loads: District.all.map(district => Load.new(district)),
+    resets_at: List.filled(District.all.size, 0),
   }
 }
 
@@ -83,7 +85,7 @@ spec fn Night.is_same_moment_as(self, before: Night) -> Bool {
     and @minute == before.minute
     and @needle == before.needle
     and @loads == before.loads
-    and every i in 0..4 { @generators[i].output <= before.generators[i].output }
+    and every i in 0..Plant.all.size { @generators[i].output <= before.generators[i].output }
 }
 
 // Closing a switch that's already closed does nothing, so a key that repeats is harmless.
