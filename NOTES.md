@@ -13,3 +13,15 @@
 5. The longer I leave a district dark, the bigger its surge. Flicking its switch doesn't shrink it.
 6. A generator never speeds up faster than its own slow rate, whatever I press.
 7. With good timing I can light the whole city by morning, and mashing keys does worse.
+
+## Other rules
+- A tick is one minute of the night, and 300 ms of real time. The city and its demand are the same every night.
+- A home draws 1 kW. From 04:00 that climbs steadily, to 1.3 kW at 06:00.
+- A surge starts at 1 kW a home, and grows by 4 W for each dark minute. It fades by 5% for each lit minute. A district that goes dark again keeps what was left, or 1 kW a home if that's more.
+- The safe band is the middle 60% of the dial. Outside it the player is warned, and on the low side the windows flicker, but nothing trips until the needle gets to an end.
+- The more generators are running, the less a given imbalance moves the needle.
+- One district trips in each minute that the needle is at the bottom. It earns nothing for that minute, and its switch can't be closed for the next 30. A switch that the player opened, or that only lost its feed, has no wait.
+- A blown valve also pulls that generator's throttle back, and returns the needle to the middle.
+- A generator slows down twice as fast as it speeds up. A new one draws power while it warms up, and its throttle can be set meanwhile. If it's cut off, it has to warm up again, and the throttle keys go back to the mill.
+- No switch or throttle can be moved during a pause. A window that's too small pauses the game.
+- The best score counts only nights that were played to the end, and lasts until the program quits.
