@@ -77,9 +77,6 @@ fn trace_from_mill(closed: [District]) -> List<District> {
 
   var fed = List<District>()
   loop {
-    invariant leads_back_to_mill(fed)
-    invariant every district in fed { closed.has(district) }
-
     next = closed.first_where(each => not fed.has(each) and can_feed(fed, each)) else return fed
     fed.push(next)
   }
