@@ -26,6 +26,7 @@ pub type Generator {
 }
   claim 0 <= @output <= rating_of(@plant).capacity
   claim @state is :running or @output == 0
+  claim @state is not :off or @throttle == 0
 
 // Only the mill is turning when the night begins.
 pub fn Generator.new(plant: Plant) -> Generator {
@@ -66,8 +67,30 @@ pub fn Generator.blow_valve(edit self) {
   @throttle = min(@throttle, left - left % throttle_step)
 }
 
-// Runs for one minute. It slows down twice as fast as it speeds up.
+pub spec fn Generator.next_state(self) -> State {
+  :warming(minutes) = @state else return @state
+  if minutes <= 1 { :running } else { :warming(minutes - 1) }
+}
+
+// It slows down twice as fast as it speeds up.
+pub spec fn Generator.next_output(self) -> Int {
+  if @state is not :running { return 0 }
+  rating = rating_of(@plant)
+  wanted = rating.capacity * @throttle / 100
+  if wanted > @output {
+    min(@output + rating.ramp, wanted)
+  } else {
+    max(@output - 2 * rating.ramp, wanted)
+  }
+}
+
+pub spec fn Generator.is_a_minute_after(self, before: Generator) -> Bool {
+  @state == before.next_state() and @output == before.next_output() and @throttle == before.throttle
+}
+
+// Runs for one minute.
 pub fn Generator.tick(edit self) {
+  claim @is_a_minute_after(old self)
   claim @output <= old @output + @rating().ramp
   claim (@output - @target()).abs() <= (old @output - @target()).abs()
   claim if old @state is :running and old @output < @target() { @output > old @output }

@@ -88,9 +88,14 @@ spec fn Night.is_same_moment_as(self, before: Night) -> Bool {
     and every i in 0..Plant.all.size { @generators[i].output <= before.generators[i].output }
 }
 
+// The mill needs no power from the grid, and any other generator needs its district to be lit.
+spec fn Night.cuts_off(self, plant: Plant) -> Bool {
+  plant is not :old_mill and not @grid.lit.has(plant.district)
+}
+
 // Closing a switch that's already closed does nothing, so a key that repeats is harmless.
 pub fn Night.close_switch(edit self, district: District) {
-  claim @is_same_moment_as(old self)
+  claim @is_same_moment_as(old self) and @generators == old @generators
   claim succeeds
     == ((old @grid).lit.has(district)
       or is_fed_by((old @grid).lit, district) and old @resets_at[Int(district)] <= @minute)
@@ -107,10 +112,13 @@ pub fn Night.close_switch(edit self, district: District) {
   @grid.close(district)
 }
 
-// Any generator that this cuts off from the mill stops.
+// Any generator that this cuts off from the mill stops, and the others carry on as they were.
 pub fn Night.open_switch(edit self, district: District) {
   claim @is_same_moment_as(old self)
   claim @grid.is_after_opening(old @grid, district)
+  claim every i, each in @generators {
+    if not @cuts_off(each.plant) { each == (old @generators)[i] }
+  }
 
   @grid.open(district)
   for edit each in @generators {
@@ -122,6 +130,13 @@ pub fn Night.open_switch(edit self, district: District) {
 pub fn Night.start_generator(edit self, plant: Plant) {
   claim @is_same_moment_as(old self) and @grid == old @grid
   claim if @grid.lit.has(plant.district) { succeeds and @generator(plant).state is not :off }
+  claim every i, before in old @generators {
+    if before.plant == plant and before.state is :off and succeeds {
+      @generators[i].state == :warming(rating_of(plant).warm_up_minutes)
+    } else {
+      @generators[i] == before
+    }
+  }
 
   if @generator(plant).state is not :off { return }
   if not @grid.is_lit(plant.district) { fail Refusal.cut_off(plant) }
@@ -130,6 +145,13 @@ pub fn Night.start_generator(edit self, plant: Plant) {
 
 pub fn Night.nudge_throttle(edit self, plant: Plant, nudge: Nudge) {
   claim @is_same_moment_as(old self) and @grid == old @grid
+  claim every i, before in old @generators {
+    if before.plant == plant {
+      @generators[i].state == before.state and @generators[i].output == before.output
+    } else {
+      @generators[i] == before
+    }
+  }
 
   @generators[Int(plant)].nudge(nudge)
 }
@@ -149,6 +171,13 @@ pub fn Night.tick(edit self) -> List<Event> {
 
   claim every plant: Plant {
     @generator(plant).output <= (old self).generator(plant).output + rating_of(plant).ramp
+  }
+
+  // A trip doesn't disturb a generator that power still reaches.
+  claim every i, each in @generators {
+    @cuts_off(each.plant)
+      or each.is_a_minute_after((old @generators)[i])
+      or result.has(:valve_blown(each.plant))
   }
 
   claim every district: District {

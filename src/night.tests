@@ -105,6 +105,23 @@ test "a trip stops the generator behind the district that tripped" {
   expect night.generator(:gasworks) == Generator.new(:gasworks)
 }
 
+test "a generator that power still reaches runs on through an opening" {
+  var night = night_with_gasworks_at(10)
+  before = copy night.generators
+  night.close_switch(:bellfoot)
+  night.open_switch(:bellfoot)
+  expect night.generators == before and night.generator(:gasworks).output == 300
+}
+
+test "a generator that power still reaches runs on, or goes on warming up, through a trip" {
+  var night = night_with_gasworks_at(10)
+  before = night.generator(:gasworks)
+  for district in [District.bellfoot, :cockle_bay, :foxglove] { night.close_switch(district) }
+  night.start_generator(:tide_race)
+  expect night.wait(2) == [:tripped(:foxglove, 0)]
+  expect night.generator(:gasworks) == before and night.generator(:tide_race).state == :warming(33)
+}
+
 test "a night of doing nothing ends at dawn, with no points" {
   var night = Night.new()
   expect night.wait(599).is_empty() and not night.is_over()
