@@ -41,7 +41,8 @@ pub type Night {
   }
 
 pub fn Night.new() -> Night {
-  claim result.score == 0 and result.grid.lit.is_empty()
+  claim result.minute == 0 and result.score == 0 and result.grid.lit.is_empty()
+  claim every district: District { result.minutes_to_reset(district) == 0 }
 
   Night {
     grid: Grid.new(),
@@ -78,13 +79,14 @@ pub fn Night.capacity(self) -> Int {
 // Where the present balance takes the needle in one minute.
 pub fn Night.next_needle(self) -> Needle { swing(@needle, @supply() - @demand(), @capacity()) }
 
-// What the player does never changes the score, the clock, the needle or a surge, and never adds to
-// a generator's output. Only time does those.
+// What the player does never changes the score, the clock, the needle, a surge or a switch's wait,
+// and never adds to a generator's output. Only time does those.
 spec fn Night.is_same_moment_as(self, before: Night) -> Bool {
   @score == before.score
     and @minute == before.minute
     and @needle == before.needle
     and @loads == before.loads
+    and @resets_at == before.resets_at
     and every i in 0..Plant.all.size { @generators[i].output <= before.generators[i].output }
 }
 
@@ -167,6 +169,16 @@ pub fn Night.tick(edit self) -> List<Event> {
     (old @grid).lit.last() is some(newest) and @grid.is_after_opening(old @grid, newest)
   } else {
     @grid == old @grid
+  }
+
+  // Only the switch that tripped is given a wait, and not those that lost their feed with it.
+  claim every district: District {
+    @minutes_to_reset(district)
+      == if @needle == -dial_end and (old @grid).lit.last() == district {
+        30
+      } else {
+        max((old self).minutes_to_reset(district) - 1, 0)
+      }
   }
 
   claim every plant: Plant {

@@ -59,6 +59,13 @@ test "a trip takes down older districts that were living on the newest" {
   expect night.minutes_to_reset(:inkwell) == 30 and night.minutes_to_reset(:juniper) == 0
 }
 
+test "a switch that the player opened has no wait, and nor has one that it fed" {
+  var night = night_with([:alder_quay, :bellfoot])
+  night.open_switch(:alder_quay)
+  expect night.close_switch(:alder_quay) succeeds
+  expect night.close_switch(:bellfoot) succeeds
+}
+
 test "a switch with no power at it is refused" {
   var night = night_with([:alder_quay])
   expect night.close_switch(:cockle_bay) fails :no_power(:cockle_bay)
@@ -150,7 +157,7 @@ fn powered(closed: [District]) -> List<District> {
   reached
 }
 
-test "the lights and the score agree with a plain list of switches" (
+test "the lights, the waits and the score agree with a plain list of switches" (
   head_start: Size,
   steps: List<Step>,
 ) {
@@ -169,11 +176,12 @@ test "the lights and the score agree with a plain list of switches" (
     :highspire,
   ]
   var closed = copy order.first_items(head_start % 12), score = 0
+  var waits = List.filled(District.all.size, 0)
   var night = night_with(closed)
   for step in steps {
     match step {
       :close(district) => if not closed.has(district) {
-        if night.minutes_to_reset(district) == 0 { closed = powered(closed + [district]) }
+        if waits[Int(district)] == 0 { closed = powered(closed + [district]) }
         night.close_switch(district) catch _ {}
       }
       :open(district) => {
@@ -186,11 +194,18 @@ test "the lights and the score agree with a plain list of switches" (
       }
       :wait(minutes) => for _ in 0..min(minutes, night_minutes - night.minute) {
         _ = night.tick()
-        if night.needle == -1000 { closed = powered(closed[..closed.size - 1]) }
+        waits = waits.map(wait => max(wait - 1, 0))
+        if night.needle == -1000 {
+          newest = closed.pop() else panic("the needle fell on a dark city")
+          waits[Int(newest)] = 30
+          closed = powered(closed)
+        }
+
         score += closed.sum(district => district.households)
       }
     }
 
     expect night.grid.lit == closed and night.score == score
+    expect District.all.map(district => night.minutes_to_reset(district)) == waits
   }
 }
