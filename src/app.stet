@@ -2,7 +2,7 @@
 import ./city { District, Plant }
 import ./generator { Nudge }
 import ./news { News }
-import ./night { Night }
+import ./night { Night, night_minutes }
 import ./report { Logbook }
 
 pub type Phase = briefing | playing | paused | morning
@@ -28,8 +28,20 @@ pub type App {
   news_ends: Int = 0,
 }
   claim (@phase is :morning) == @night.is_over()
+  claim every method except [restart] { @best == old @best }
+  // Nothing in the night moves while the clock is stopped.
+  claim every pub method except [restart] {
+    if old @phase is not :playing { @night == old @night }
+  }
+  claim every method except [restart, tick] {
+    @night.score == (old @night).score and @night.minute == (old @night).minute
+  }
 
-pub fn App.new() -> App { App { night: Night.new() } }
+pub fn App.new() -> App {
+  claim result.best is none
+
+  App { night: Night.new() }
+}
 
 pub fn App.resume(edit self) {
   if @phase is :briefing | :paused { @phase = :playing }
@@ -44,14 +56,20 @@ pub fn App.show_briefing(edit self) {
 }
 
 pub fn App.restart(edit self) {
+  claim @night.minute == 0 and @night.score == 0
+
+  // A night that was abandoned doesn't count, however well it was going.
+  claim if (old @night).minute < night_minutes { @best == old @best }
+  claim if (old @night).minute == night_minutes {
+    @best is some(best) and best == max((old @best) else 0, (old @night).score)
+  }
+
   best = if @phase is :morning { max(@best else 0, @night.score) } else { @best }
   self = App { night: Night.new(), phase: :playing, best }
 }
 
 // Commands only count while the clock runs, so a pause can't be used to time a switch.
 pub fn App.obey(edit self, command: Command) {
-  claim @night.score == (old @night).score
-
   if @phase is not :playing { return }
 
   @carry_out(command) catch refusal { @announce(news.of_refusal(refusal, @night)) }
@@ -73,6 +91,11 @@ fn App.carry_out(edit self, command: Command) {
 }
 
 pub fn App.tick(edit self) {
+  claim if old @phase is :playing {
+    @night.minute == (old @night).minute + 1
+      and @night.score == (old @night).score + @night.grid.lit.sum(each => each.households)
+  }
+
   if @phase is not :playing { return }
 
   events = @night.tick()

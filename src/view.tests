@@ -163,6 +163,23 @@ test "the morning report counts mishaps, and remembers the best finished night" 
   expect player.screen().contains("That's your best night yet!")
 }
 
+test "a night that's abandoned doesn't count toward the best score, or wipe it" {
+  var player = after_keys(" a")
+  player.wait(10)
+  player.press(" r")
+  expect player.app.best is none
+
+  player.press("a")
+  player.wait(600)
+  player.press("r{up.repeat(4)}")
+  player.wait(15)
+  player.press("a")
+  player.wait(20)
+  expect player.app.night.score == 8000
+  player.press(each(" r", "?r"))
+  expect player.app.night.score == 0 and player.app.best == 3200
+}
+
 type Burst { keys: List<u8>, minutes: Minutes }
 type Minutes = Int where 0 <= it <= 15
 
