@@ -1,9 +1,10 @@
 // The line of coaching under the desk, which says what most needs doing.
 import ./city { District }
+import ./hours { night_minutes }
 import ./load { morning_rush }
 import ./needle { zone_of }
 import ./news { News, time_of_day }
-import ./night { Night, night_minutes }
+import ./night { Night }
 
 // The moment to close a switch is given away only while fewer districts than this are lit. After
 // that, judging it is the game.

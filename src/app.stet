@@ -1,8 +1,9 @@
 // The state of the interface, and what each of the player's commands does to it.
 import ./city { District, Plant }
 import ./generator { Nudge }
+import ./hours { night_minutes }
 import ./news { News }
-import ./night { Night, night_minutes }
+import ./night { Night }
 import ./report { Logbook }
 
 pub type Phase = briefing | playing | paused | morning

@@ -2,7 +2,7 @@
 //
 // Each district has one switch, and a line is closed while the switches at both of its ends are. A
 // switch can't close, or stay closed, without power. So the closed districts are the lit ones.
-import ./city { District, Plant, have_line }
+import ./city { District, Plant, have_line, total_households }
 
 // Power gets to a district straight from the mill, or along a line from one of the `sources`.
 pub spec fn is_fed_by(sources: [District], district: District) -> Bool {
@@ -26,6 +26,8 @@ pub type Grid {
   claim every district: District { @lit.has(district) == @flow.has(district) }
   claim leads_back_to_mill(@flow)
   claim every district: District { @lit.count(each => each == district) <= 1 }
+  claim @lit.size <= District.all.size
+  claim @lit.sum(district => district.households) <= total_households
 
 pub fn Grid.new() -> Grid { Grid {} }
 
@@ -44,6 +46,7 @@ pub fn Grid.close(edit self, district: District) {
 
   @lit.push(district)
   @flow.push(district)
+  proof fits_in_the_city(@lit)
 }
 
 // The opened district is dark, the rest keep their order, and each that can still be fed is lit.
@@ -69,6 +72,7 @@ fn can_feed(sources: [District], district: District) -> Bool {
 
 // Returns those of the `closed` districts that power gets to, in the order that it does.
 fn trace_from_mill(closed: [District]) -> List<District> {
+  claim terminates
   claim leads_back_to_mill(result)
   claim every district in result { closed.has(district) }
   claim every district in closed {
@@ -77,7 +81,30 @@ fn trace_from_mill(closed: [District]) -> List<District> {
 
   var fed = List<District>()
   loop {
+    decreases closed.count(each => not fed.has(each))
+
     next = closed.first_where(each => not fed.has(each) and can_feed(fed, each)) else return fed
     fed.push(next)
   }
+}
+
+proof fn fits_in_the_city(districts: [District]) {
+  require every district: District { districts.count(each => each == district) <= 1 }
+  claim districts.size <= District.all.size
+  claim districts.sum(district => district.households) <= total_households
+
+  pigeonhole(districts, each => each, District.all)
+  adds_up_by_district(districts)
+  sum_le(
+    District.all,
+    district => districts.count(each => each == district) * district.households,
+    district => district.households,
+  )
+}
+
+proof fn adds_up_by_district(districts: [District]) {
+  claim districts.sum(district => district.households)
+    == District.all.sum(district => districts.count(each => each == district) * district.households)
+
+  if not districts.is_empty() { adds_up_by_district(districts[..districts.size - 1]) }
 }

@@ -4,6 +4,7 @@
 // switches on together when the power comes back. That's the surge, and it fades as the home
 // catches up.
 import ./city { District }
+import ./hours { Minute, night_minutes }
 
 // These are in watts for each home.
 const usual_draw = 1000
@@ -14,14 +15,19 @@ const surge_per_dark_minute = 4
 pub const morning_rush = 480
 
 pub type Load { pub readonly district: District, surge_per_home: Int = smallest_surge }
-  claim @surge_per_home >= 0
+  claim @is_possible_at(night_minutes)
+
+// No surge is larger than that of a district which has been dark from the start.
+pub spec fn Load.is_possible_at(self, minute: Int) -> Bool {
+  0 <= @surge_per_home <= smallest_surge + minute * surge_per_dark_minute
+}
 
 pub fn Load.new(district: District) -> Load { Load { district } }
 
 // What it draws on top of its usual load, or would if it were lit now.
 pub fn Load.surge(self) -> Int { @district.households * @surge_per_home / 1000 }
 
-pub fn Load.draw(self, minute: Int) -> Int {
+pub fn Load.draw(self, minute: Minute) -> Int {
   // By 06:00 each home draws 300 W more.
   rush = max(minute - morning_rush, 0) * 5 / 2
   @district.households * (usual_draw + rush) / 1000 + @surge()
@@ -29,6 +35,7 @@ pub fn Load.draw(self, minute: Int) -> Int {
 
 // Only time changes a surge, so flicking a switch between two ticks does nothing to it.
 pub fn Load.tick(edit self, is_lit: Bool) {
+  proved require @is_possible_at(night_minutes - 1)
   claim if is_lit { @surge() <= (old self).surge() } else { @surge() > (old self).surge() }
 
   @surge_per_home = if is_lit {

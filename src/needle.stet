@@ -13,6 +13,9 @@ const imbalance_at_end = 14
 const lag_minutes = 14
 
 pub type Needle = Int where -dial_end <= it <= dial_end
+
+// Far more than the city can supply or draw, and small enough that the sums below can't overflow.
+pub type Kilowatts = Int where -1_000_000 <= it <= 1_000_000
 pub type Zone = low | safe | high
 
 pub fn zone_of(needle: Needle) -> Zone {
@@ -20,7 +23,7 @@ pub fn zone_of(needle: Needle) -> Zone {
 }
 
 // Where the needle is a minute later. `surplus` is supply less demand.
-pub fn swing(needle: Needle, surplus: Int, capacity: Int) -> Needle {
+pub fn swing(needle: Needle, surplus: Kilowatts, capacity: Kilowatts) -> Needle {
   require capacity > 0
 
   // Only a shortage takes it to the bottom, and only a surplus to the top.

@@ -1,12 +1,13 @@
 // One night's game: what the player can do, and what happens in each tick, which is one minute.
-import ./city { District, Plant }
+must not panic
+
+import ./city { District, Plant, total_households }
 import ./generator { Generator, Nudge, rating_of }
 import ./grid { Grid, is_fed_by }
+import ./hours { Minute, night_minutes }
 import ./load { Load }
 import ./needle { Needle, dial_end, swing }
 
-// From 20:00 to 06:00.
-pub const night_minutes = 600
 const reset_minutes = 30
 
 pub type Refusal = no_power(District) | resetting(District) | cut_off(Plant)
@@ -19,7 +20,7 @@ pub type Event =
   | warmed_up(Plant)
 
 pub type Night {
-  pub readonly minute: Int = 0,
+  pub readonly minute: Minute = 0,
   pub readonly score: Int = 0,
   pub readonly needle: Needle = 0,
   pub readonly grid: Grid,
@@ -28,11 +29,12 @@ pub type Night {
   // For each district, the minute from which its switch can be closed again after a trip.
   resets_at: List<Int>,
 }
-  claim 0 <= @minute <= night_minutes
+  claim 0 <= @score <= @minute * total_households
   claim @generators.size == Plant.all.size
   claim @loads.size == District.all.size and @resets_at.size == District.all.size
   claim every i, each in @generators { Int(each.plant) == i }
-  claim every i, each in @loads { Int(each.district) == i }
+  claim every i, each in @loads { Int(each.district) == i and each.is_possible_at(@minute) }
+  claim every minute in @resets_at { 0 <= minute <= @minute + 1 + reset_minutes }
   // The grid traces each lit district back to the mill, so that's the running generator it needs.
   claim @generators[Int(Plant.old_mill)].state is :running
   // Any other generator is warming up or running only while power reaches it.
@@ -62,11 +64,22 @@ pub fn Night.minutes_to_reset(self, district: District) -> Int {
   max(@resets_at[Int(district)] - @minute, 0)
 }
 
-pub fn Night.lit_households(self) -> Int { @grid.lit.sum(district => district.households) }
+pub fn Night.lit_households(self) -> Int {
+  claim 0 <= result <= total_households
 
-pub fn Night.supply(self) -> Int { @generators.sum(each => each.output) }
+  @grid.lit.sum(district => district.households)
+}
+
+pub fn Night.supply(self) -> Int {
+  claim result >= 0
+
+  @generators.sum(each => each.output)
+}
 
 pub fn Night.demand(self) -> Int {
+  // So when the needle falls, there's always a district to trip.
+  claim if @grid.lit.is_empty() { result == 0 }
+
   homes = @grid.lit.sum(district => @load(district).draw(@minute))
   homes + @generators.sum(each => each.draw())
 }
@@ -201,8 +214,9 @@ pub fn Night.tick(edit self) -> List<Event> {
   if @needle == -dial_end { events.push(@trip_newest()) }
   if @needle == dial_end { events.push(@blow_valve()) }
 
+  points = @lit_households()
   for edit each in @loads { each.tick(@grid.is_lit(each.district)) }
-  @score += @lit_households()
+  @score += points
   @minute += 1
   events
 }
@@ -219,6 +233,8 @@ fn Night.run_generators(edit self) -> List<Event> {
 }
 
 fn Night.trip_newest(edit self) -> Event {
+  require not @grid.lit.is_empty()
+
   newest = @grid.lit.last() else panic("the needle fell, though nothing drew power")
   lit_before = @grid.lit.size
   @open_switch(newest)

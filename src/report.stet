@@ -2,8 +2,9 @@
 import extra/tui { Frame }
 import ./city { total_households }
 import ./drawing { put_centered }
+import ./hours { night_minutes }
 import ./news { time_of_day }
-import ./night { Event, Night, night_minutes }
+import ./night { Event, Night }
 import ./palette
 
 const minutes_per_column = 8

@@ -7,9 +7,10 @@ import ./briefing
 import ./city { District, Plant, total_households }
 import ./desk
 import ./drawing { put_before, put_centered }
+import ./hours { night_minutes }
 import ./map
 import ./news { News, Tone, time_of_day }
-import ./night { Night, night_minutes }
+import ./night { Night }
 import ./palette
 import ./report
 
