@@ -57,6 +57,7 @@ pub fn App.show_briefing(edit self) {
 }
 
 pub fn App.restart(edit self) {
+  claim never panics
   claim @night.minute == 0 and @night.score == 0
 
   // A night that was abandoned doesn't count, however well it was going.
@@ -71,6 +72,9 @@ pub fn App.restart(edit self) {
 
 // Commands only count while the clock runs, so a pause can't be used to time a switch.
 pub fn App.obey(edit self, command: Command) {
+  claim never panics
+  claim terminates
+
   if @phase is not :playing { return }
 
   @carry_out(command) catch refusal { @announce(news.of_refusal(refusal, @night)) }
@@ -92,6 +96,8 @@ fn App.carry_out(edit self, command: Command) {
 }
 
 pub fn App.tick(edit self) {
+  claim never panics
+  claim terminates
   claim if old @phase is :playing {
     @night.minute == (old @night).minute + 1
       and @night.score == (old @night).score + @night.grid.lit.sum(each => each.households)

@@ -13,16 +13,14 @@ const bars = ["▁", "▂", "▃", "▄", "▅", "▆", "▇"]
 pub type Logbook {
   // How many homes were lit in each minute so far.
   lit_homes: List<Int> = [],
-  trips: Int = 0,
-  blown_valves: Int = 0,
+  events: List<Event> = [],
 }
 
 pub fn Logbook.new() -> Logbook { Logbook {} }
 
 pub fn Logbook.record(edit self, night: Night, events: [Event]) {
   @lit_homes.push(night.lit_households())
-  @trips += events.count(event => event is :tripped(_, _))
-  @blown_valves += events.count(event => event is :valve_blown(_))
+  @events.extend(events)
 }
 
 // Takes one row. Each column shows the darkest of its minutes, so that a collapse leaves a mark.
@@ -51,8 +49,9 @@ pub fn draw_morning(edit frame: Frame, top: Int, night: Night, log: Logbook, bes
   score = "{night.score.with_commas()} household minutes of light"
   put_centered(edit frame, top + 2, "{score}. Your rank: {rank_of(night.score)}", palette.bright)
 
-  trips = log.trips.with_noun("trip", "trips")
-  valves = log.blown_valves.with_noun("blown valve", "blown valves")
+  trips = log.events.count(event => event is :tripped(_, _)).with_noun("trip", "trips")
+  blown = log.events.count(event => event is :valve_blown(_))
+  valves = blown.with_noun("blown valve", "blown valves")
   record = match best {
     none => ""
     some(before) if night.score > before => " That's your best night yet!"
