@@ -84,6 +84,14 @@ pub spec fn Generator.next_output(self) -> Int {
   }
 }
 
+pub spec fn Generator.next_draw(self) -> Int {
+  if @next_state() is :warming(_) { rating_of(@plant).warm_up_draw } else { 0 }
+}
+
+pub spec fn Generator.next_capacity(self) -> Int {
+  if @next_state() is :running { rating_of(@plant).capacity } else { 0 }
+}
+
 pub spec fn Generator.is_a_minute_after(self, before: Generator) -> Bool {
   @state == before.next_state() and @output == before.next_output() and @throttle == before.throttle
 }

@@ -27,7 +27,15 @@ pub fn Load.new(district: District) -> Load { Load { district } }
 // What it draws on top of its usual load, or would if it were lit now.
 pub fn Load.surge(self) -> Int { @district.households * @surge_per_home / 1000 }
 
+// A home draws 1 kW until 04:00, and that climbs steadily to 1.3 kW at 06:00.
+pub spec fn usual_load(district: District, minute: Int) -> Int {
+  watts = if minute <= 480 { 1000 } else { 1000 + 300 * (minute - 480) / 120 }
+  district.households * watts / 1000
+}
+
 pub fn Load.draw(self, minute: Minute) -> Int {
+  claim result == usual_load(@district, minute) + @surge()
+
   // By 06:00 each home draws 300 W more.
   rush = max(minute - morning_rush, 0) * 5 / 2
   @district.households * (usual_draw + rush) / 1000 + @surge()

@@ -30,6 +30,20 @@ pub fn swing(needle: Needle, surplus: Kilowatts, capacity: Kilowatts) -> Needle 
   claim if result == -dial_end { surplus < 0 }
   claim if result == dial_end { surplus > 0 }
 
+  // It can't stick short of the end while the imbalance is over 15% of the capacity.
+  claim if surplus * 100 < -15 * capacity { result < needle or result == -dial_end }
+  claim if surplus * 100 > 15 * capacity { result > needle or result == dial_end }
+
   resting_point = surplus * dial_end * 100 / (imbalance_at_end * capacity)
   (needle + (resting_point - needle) / lag_minutes).clamp(-dial_end, dial_end)
+}
+
+pub proof fn more_demand_never_lifts_the_needle(
+  needle: Needle,
+  surplus: Kilowatts,
+  smaller: Kilowatts,
+  capacity: Kilowatts,
+) {
+  require capacity > 0 and smaller <= surplus
+  claim swing(needle, smaller, capacity) <= swing(needle, surplus, capacity)
 }

@@ -5,7 +5,7 @@ import ./city { District, Plant, total_households }
 import ./generator { Generator, Nudge, rating_of }
 import ./grid { Grid, is_fed_by }
 import ./hours { Minute, night_minutes }
-import ./load { Load }
+import ./load { Load, usual_load }
 import ./needle { Needle, dial_end, swing }
 
 const reset_minutes = 30
@@ -79,6 +79,7 @@ pub fn Night.supply(self) -> Int {
 pub fn Night.demand(self) -> Int {
   // So when the needle falls, there's always a district to trip.
   claim if @grid.lit.is_empty() { result == 0 }
+  claim result == @drawn_by_homes() + @generators.sum(each => each.draw())
 
   homes = @grid.lit.sum(district => @load(district).draw(@minute))
   homes + @generators.sum(each => each.draw())
@@ -91,6 +92,18 @@ pub fn Night.capacity(self) -> Int {
 
 // Where the present balance takes the needle in one minute.
 pub fn Night.next_needle(self) -> Needle { swing(@needle, @supply() - @demand(), @capacity()) }
+
+// Each lit district draws its usual load, and the whole of its surge on top.
+spec fn Night.drawn_by_homes(self) -> Int {
+  @grid.lit.sum(district => usual_load(district, @minute) + @load(district).surge())
+}
+
+// Supply less demand in the next tick, once the generators have had their minute.
+spec fn Night.coming_surplus(self) -> Int {
+  @generators.sum(each => each.next_output() - each.next_draw()) - @drawn_by_homes()
+}
+
+spec fn Night.coming_capacity(self) -> Int { @generators.sum(each => each.next_capacity()) }
 
 // What the player does never changes the score, the clock, the needle, a surge or a switch's wait,
 // and never adds to a generator's output. Only time does those.
@@ -177,6 +190,10 @@ pub fn Night.tick(edit self) -> List<Event> {
   claim @minute == old @minute + 1
   claim @score == old @score + @grid.lit.sum(district => district.households)
 
+  // Supply and demand move the needle. At the top, a valve returns it to the middle.
+  spec swung = swing(old @needle, (old self).coming_surplus(), (old self).coming_capacity())
+  claim @needle == if swung == dial_end { 0 } else { swung }
+
   // The newest district trips when the needle hits the bottom, and nothing does at any other time.
   claim if @needle == -dial_end {
     (old @grid).lit.last() is some(newest) and @grid.is_after_opening(old @grid, newest)
@@ -222,6 +239,11 @@ pub fn Night.tick(edit self) -> List<Event> {
 }
 
 fn Night.run_generators(edit self) -> List<Event> {
+  claim every i, each in @generators { each.is_a_minute_after((old @generators)[i]) }
+  claim every event in result { event is :warmed_up(_) }
+  claim @supply() - @demand() == (old self).coming_surplus()
+  claim @capacity() == (old self).coming_capacity()
+
   var events = List<Event>()
   for edit each in @generators {
     was_warming = each.state is :warming(_)
@@ -234,6 +256,13 @@ fn Night.run_generators(edit self) -> List<Event> {
 
 fn Night.trip_newest(edit self) -> Event {
   require not @grid.lit.is_empty()
+  spec tripped = (old @grid).lit[(old @grid).lit.size - 1]
+  claim result is :tripped(district, _) and district == tripped
+  claim @grid.is_after_opening(old @grid, tripped)
+  claim @resets_at == (old @resets_at).with_item_at(Int(tripped), @minute + 1 + reset_minutes)
+  claim every i, each in @generators {
+    if not @cuts_off(each.plant) { each == (old @generators)[i] }
+  }
 
   newest = @grid.lit.last() else panic("the needle fell, though nothing drew power")
   lit_before = @grid.lit.size
@@ -244,6 +273,14 @@ fn Night.trip_newest(edit self) -> Event {
 
 // Venting takes the speed out of the flywheels, so one overspeed blows just one valve.
 fn Night.blow_valve(edit self) -> Event {
+  claim result is :valve_blown(plant) and every i, before in old @generators {
+    if before.plant == plant {
+      @generators[i].output <= before.output
+    } else {
+      @generators[i] == before
+    }
+  }
+
   busiest = @generators.find_max_by(each => each.output) else panic("there are no generators")
   @generators[busiest].blow_valve()
   @needle = 0

@@ -36,6 +36,16 @@ test "the same switch holds if the mill is given a head start" {
   expect night.score == 400 * 400
 }
 
+test "the same head start isn't enough for the surge of a district that was dark for longer" {
+  var night = Night.new()
+  _ = night.wait(400)
+  night.set_throttle(:old_mill, 20)
+  expect night.wait(15).is_empty()
+  night.close_switch(:alder_quay)
+  expect night.demand() == 400 + 1064
+  expect night.wait(15) == [:tripped(:alder_quay, 0)]
+}
+
 test "districts trip one at a time, in the opposite order to how they were connected" {
   var night = night_with([:alder_quay, :eelmarket, :bellfoot, :dyers_row])
   expect night.wait(20) == [
