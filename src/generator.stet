@@ -62,6 +62,9 @@ pub fn Generator.nudge(edit self, nudge: Nudge) {
 
 // The overspeed valve lets go of half the output, and pulls the throttle back to what's left.
 pub fn Generator.blow_valve(edit self) {
+  claim @output == old @output / 2 and @state == old @state
+  claim @throttle <= old @throttle and @target() <= @output
+
   @output /= 2
   left = @output * 100 / @rating().capacity
   @throttle = min(@throttle, left - left % throttle_step)
@@ -94,6 +97,13 @@ pub spec fn Generator.next_capacity(self) -> Int {
 
 pub spec fn Generator.is_a_minute_after(self, before: Generator) -> Bool {
   @state == before.next_state() and @output == before.next_output() and @throttle == before.throttle
+}
+
+// In its next minute it gave as much as any other generator, and then lost half of that.
+pub spec fn Generator.has_blown_after(self, before: Generator, among: [Generator]) -> Bool {
+  @state == before.next_state()
+    and @output == before.next_output() / 2
+    and every other in among { other.next_output() <= before.next_output() }
 }
 
 // Runs for one minute.

@@ -215,11 +215,14 @@ pub fn Night.tick(edit self) -> List<Event> {
     @generator(plant).output <= (old self).generator(plant).output + rating_of(plant).ramp
   }
 
-  // A trip doesn't disturb a generator that power still reaches.
+  // Only a valve disturbs a generator that power still reaches. A trip doesn't.
+  claim result.count(event => event is :valve_blown(_)) == if swung == dial_end { 1 } else { 0 }
   claim every i, each in @generators {
-    @cuts_off(each.plant)
-      or each.is_a_minute_after((old @generators)[i])
-      or result.has(:valve_blown(each.plant))
+    if result.has(:valve_blown(each.plant)) {
+      each.has_blown_after((old @generators)[i], among: old @generators)
+    } else {
+      @cuts_off(each.plant) or each.is_a_minute_after((old @generators)[i])
+    }
   }
 
   claim every district: District {
@@ -273,12 +276,14 @@ fn Night.trip_newest(edit self) -> Event {
 
 // Venting takes the speed out of the flywheels, so one overspeed blows just one valve.
 fn Night.blow_valve(edit self) -> Event {
-  claim result is :valve_blown(plant) and every i, before in old @generators {
-    if before.plant == plant {
-      @generators[i].output <= before.output
-    } else {
-      @generators[i] == before
-    }
+  claim result is :valve_blown(plant) and every i, each in @generators {
+    before = (old @generators)[i]
+    before.output <= (old self).generator(plant).output
+      and if each.plant == plant {
+        each.output == before.output / 2 and each.state == before.state
+      } else {
+        each == before
+      }
   }
 
   busiest = @generators.find_max_by(each => each.output) else panic("there are no generators")
