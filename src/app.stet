@@ -34,9 +34,8 @@ pub type App {
   claim every pub method except [restart] {
     if old @phase is not :playing { @night == old @night }
   }
-  claim every method except [restart, tick] {
-    @night.score == (old @night).score and @night.minute == (old @night).minute
-  }
+  claim every method except [restart, tick] { @night.is_same_moment_as(old @night) }
+  claim every pub method except [restart, tick, obey] { @night == old @night }
 
 pub fn App.new() -> App {
   claim result.best is none
@@ -74,6 +73,7 @@ pub fn App.restart(edit self) {
 pub fn App.obey(edit self, command: Command) {
   claim never panics
   claim terminates
+  claim command is :open(_) or @night.keeps_the_lights_of(old @night)
 
   if @phase is not :playing { return }
 
@@ -98,10 +98,7 @@ fn App.carry_out(edit self, command: Command) {
 pub fn App.tick(edit self) {
   claim never panics
   claim terminates
-  claim if old @phase is :playing {
-    @night.minute == (old @night).minute + 1
-      and @night.score == (old @night).score + @night.grid.lit.sum(each => each.households)
-  }
+  claim if old @phase is :playing { @night == after_one_tick(old @night) }
 
   if @phase is not :playing { return }
 
@@ -111,6 +108,17 @@ pub fn App.tick(edit self) {
   if @night.minute >= @news_ends { @news = none }
   if events.last() is some(event) { @announce(news.of_event(event)) }
   @leave_stopped_generator()
+}
+
+// A claim can't call a method that edits, so this stands in for `Night.tick`.
+fn after_one_tick(night: Night) -> Night {
+  require not night.is_over()
+  claim never panics
+  claim terminates
+
+  var next = copy night
+  _ = next.tick()
+  next
 }
 
 fn App.announce(edit self, take latest: News) {

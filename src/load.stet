@@ -41,10 +41,14 @@ pub fn Load.draw(self, minute: Minute) -> Int {
   @district.households * (usual_draw + rush) / 1000 + @surge()
 }
 
+pub spec fn Load.is_a_minute_after(self, before: Load, is_lit: Bool) -> Bool {
+  if is_lit { @surge() <= before.surge() } else { @surge() > before.surge() }
+}
+
 // Only time changes a surge, so flicking a switch between two ticks does nothing to it.
 pub fn Load.tick(edit self, is_lit: Bool) {
   proved require @is_possible_at(night_minutes - 1)
-  claim if is_lit { @surge() <= (old self).surge() } else { @surge() > (old self).surge() }
+  claim @is_a_minute_after(old self, is_lit)
 
   @surge_per_home = if is_lit {
     @surge_per_home * 19 / 20

@@ -41,6 +41,9 @@ pub type Night {
   claim every each in @generators {
     each.plant is :old_mill or each.state is :off or @grid.lit.has(each.plant.district)
   }
+  // These cover any command that's added later, too.
+  claim every pub method except [tick] { @is_same_moment_as(old self) }
+  claim every pub method except [tick, open_switch] { @keeps_the_lights_of(old self) }
 
 pub fn Night.new() -> Night {
   claim result.minute == 0 and result.score == 0 and result.grid.lit.is_empty()
@@ -107,13 +110,18 @@ spec fn Night.coming_capacity(self) -> Int { @generators.sum(each => each.next_c
 
 // What the player does never changes the score, the clock, the needle, a surge or a switch's wait,
 // and never adds to a generator's output. Only time does those.
-spec fn Night.is_same_moment_as(self, before: Night) -> Bool {
+pub spec fn Night.is_same_moment_as(self, before: Night) -> Bool {
   @score == before.score
     and @minute == before.minute
     and @needle == before.needle
     and @loads == before.loads
     and @resets_at == before.resets_at
     and every i in 0..Plant.all.size { @generators[i].output <= before.generators[i].output }
+}
+
+// Whatever was lit still is, and in the same order.
+pub spec fn Night.keeps_the_lights_of(self, before: Night) -> Bool {
+  @grid.lit.size >= before.grid.lit.size and @grid.lit[..before.grid.lit.size] == before.grid.lit
 }
 
 // The mill needs no power from the grid, and any other generator needs its district to be lit.
@@ -123,7 +131,7 @@ spec fn Night.cuts_off(self, plant: Plant) -> Bool {
 
 // Closing a switch that's already closed does nothing, so a key that repeats is harmless.
 pub fn Night.close_switch(edit self, district: District) {
-  claim @is_same_moment_as(old self) and @generators == old @generators
+  claim @generators == old @generators
   claim succeeds
     == ((old @grid).lit.has(district)
       or is_fed_by((old @grid).lit, district) and old @resets_at[Int(district)] <= @minute)
@@ -142,7 +150,6 @@ pub fn Night.close_switch(edit self, district: District) {
 
 // Any generator that this cuts off from the mill stops, and the others carry on as they were.
 pub fn Night.open_switch(edit self, district: District) {
-  claim @is_same_moment_as(old self)
   claim @grid.is_after_opening(old @grid, district)
   claim every i, each in @generators {
     if not @cuts_off(each.plant) { each == (old @generators)[i] }
@@ -156,7 +163,7 @@ pub fn Night.open_switch(edit self, district: District) {
 
 // Does nothing to a generator that has already been started.
 pub fn Night.start_generator(edit self, plant: Plant) {
-  claim @is_same_moment_as(old self) and @grid == old @grid
+  claim @grid == old @grid
   claim if @grid.lit.has(plant.district) { succeeds and @generator(plant).state is not :off }
   claim every i, before in old @generators {
     if before.plant == plant and before.state is :off and succeeds {
@@ -172,7 +179,7 @@ pub fn Night.start_generator(edit self, plant: Plant) {
 }
 
 pub fn Night.nudge_throttle(edit self, plant: Plant, nudge: Nudge) {
-  claim @is_same_moment_as(old self) and @grid == old @grid
+  claim @grid == old @grid
   claim every i, before in old @generators {
     if before.plant == plant {
       @generators[i].state == before.state and @generators[i].output == before.output
@@ -225,8 +232,9 @@ pub fn Night.tick(edit self) -> List<Event> {
     }
   }
 
+  // A surge grows in the dark, and fades in the light.
   claim every district: District {
-    if not @grid.lit.has(district) { @load(district).surge() > (old self).load(district).surge() }
+    @load(district).is_a_minute_after((old self).load(district), is_lit: @grid.lit.has(district))
   }
 
   var events = @run_generators()
