@@ -3,10 +3,11 @@ import extra/tui { Color, Style }
 
 const dawn_minutes = 90
 
-// The sky pales toward the end of the night.
+// The sky pales toward the end of the night. If it were any less gray, a terminal with 16 colors
+// would show it in the same blue as the water and the dark roofs.
 pub fn sky(minutes_left: Int) -> Color {
   light = max(dawn_minutes - minutes_left, 0)
-  :rgb(u8(12 + light / 4), u8(14 + light / 10), u8(30 + light / 4))
+  :rgb(u8(12 + light / 4), u8(14 + light / 5), u8(30 + light / 4))
 }
 
 pub const plain = Style { color: :rgb(205, 210, 225) }

@@ -1,4 +1,5 @@
 // A Session runs the view with no terminal.
+import colors { ColorSupport }
 
 const up = "\x1b[A"
 const down = "\x1b[B"
@@ -7,10 +8,11 @@ type Player { app: App, session: ui.Session }
 
 fn Player.new() -> Player { Player { app: App.new(), session: ui.Session.new((80, 24)) } }
 
-fn Player.screen(edit self) -> Text {
-  frame = @session.render((edit provider) => with ui.View = edit provider { show(edit @app) })
-  frame.text()
+fn Player.frame(edit self) -> Frame {
+  @session.render((edit provider) => with ui.View = edit provider { show(edit @app) })
 }
+
+fn Player.screen(edit self) -> Text { @frame().text() }
 
 fn Player.press(edit self, keys: Str) {
   @session.send_keys(keys)
@@ -178,6 +180,55 @@ test "a night that's abandoned doesn't count toward the best score, or wipe it" 
   expect player.app.night.score == 8000
   player.press(each(" r", "?r"))
   expect player.app.night.score == 0 and player.app.best == 3200
+}
+
+// What's drawn, as it comes out on a terminal that has only these colors.
+fn Player.runs(edit self, palette: ColorSupport) -> List<tui.Run> {
+  var display = tui.Display.new(tui.Modes { palette }), terminal = tui.Pane.new(80, 24, 0)
+  _ = terminal.push(display.draw(@frame()))
+  terminal.frame(0).runs().flat_map(row => row.filter(run => not run.text.is_blank()))
+}
+
+// The terminal's usual colors could be anything, so they don't count as visible.
+fn Player.invisible_text(edit self, palette: ColorSupport) -> List<Text> {
+  runs = @runs(palette).filter(run => {
+    run.style.color == run.style.background
+      or run.style.color is :usual
+      or run.style.background is :usual
+  })
+
+  runs.map(run => run.text)
+}
+
+test "nothing is drawn in the color of its background, in any palette or under any sky" {
+  palette = each(ColorSupport.ansi16, :ansi256, :true_color)
+  var player = after_keys(" ")
+
+  // The sky changes only in the last 90 minutes.
+  for _ in 0..each(0, 510, 520, 530, 540, 550, 560, 570, 580, 590) { player.app.tick() }
+
+  // Between them, these minutes have every kind of nameplate, line and window.
+  player.press("aed2bcg{up}")
+  for _ in 0..10 {
+    expect player.invisible_text(palette) == []
+    player.wait(1)
+  }
+
+  // These are the pause and the briefing, or else the morning report.
+  for key in [" ", "?"] {
+    player.press(key)
+    expect player.invisible_text(palette) == []
+  }
+
+  player.resize((79, 24))
+  expect player.invisible_text(palette) == []
+}
+
+test "with no colors, the selected generator still stands out" {
+  (keys, title) = each((" ", "Old Mill"), (" aed2", "Gasworks"))
+  var player = after_keys(keys)
+  plates = player.runs(:no_color).filter(run => run.style.reverse and run.text.size > 1)
+  expect plates.map(run => "{run.text.trim()}") == [title]
 }
 
 type Burst { keys: List<u8>, minutes: Minutes }
