@@ -41,6 +41,29 @@ test "a generator draws power while it warms up, and only then follows its throt
   expect gasworks.output == 150
 }
 
+// Its minutes of warming up, its draw meanwhile, and its output 10 and 300 minutes later.
+fn cold_start(plant: Plant) -> (Int, Int, Int, Int) {
+  var generator = Generator.new(plant), minutes = 0
+  generator.start()
+  generator.hold(:up)
+  draw = generator.draw()
+  while generator.state is not :running {
+    generator.tick()
+    minutes += 1
+  }
+
+  generator.run_for(10)
+  early = generator.output
+  generator.run_for(290)
+  (minutes, draw, early, generator.output)
+}
+
+test cold_start {
+  :gasworks  => (20, 200, 450, 3000)
+  :tide_race => (35, 300, 300, 5000)
+  :big_bess  => (60, 700, 350, 8000)
+}
+
 test "a generator that's off ignores its throttle" {
   var gasworks = Generator.new(:gasworks)
   gasworks.hold(:up)

@@ -1,3 +1,5 @@
+import ./city { have_line }
+
 fn Night.wait(edit self, minutes: Int) -> List<Event> {
   var events = List<Event>()
   for _ in 0..minutes { events.append(@tick()) }
@@ -152,6 +154,15 @@ type Pause = Int where 1 <= it <= 40
 
 // The lines of the map in city.stet, copied by eye, so that this shares nothing with the grid.
 const lines = ["ab", "bc", "ae", "bf", "cg", "de", "fg", "gh", "ei", "fj", "gk", "ij", "jk"]
+
+test "the city has just the lines on its map" {
+  for a in District.all {
+    for b in District.all {
+      is_drawn = lines.has("{a.key}{b.key}") or lines.has("{b.key}{a.key}")
+      expect have_line(a, b) == is_drawn
+    }
+  }
+}
 
 // Which of these closed switches the mill's power gets to, in the order given.
 fn powered(closed: [District]) -> List<District> {

@@ -1,8 +1,14 @@
 // Whole nights, played by simple players. They keep the game's numbers honest: it has to be
 // possible to win at a person's speed, and timing has to matter.
 import random
+import extra/tui { Frame }
+import ./advice
 import ./city { District, Plant }
+import ./desk
+import ./map
+import ./news
 import ./night { Night }
+import ./report { Logbook }
 
 const route: [District; 11] = [
   :alder_quay,
@@ -98,4 +104,28 @@ test "bolder timing can earn the top rank" { expect patient_player(200).score >=
 test "a player who wastes the first two hours isn't stuck, and lights all but one district" {
   outcome = play(3, (edit night) => if night.minute >= 120 { follow_route(edit night, 700) })
   expect outcome.lit_at_dawn == 10 and outcome.mishaps == 0
+}
+
+// No other test draws a large grid at work, and drawing isn't proved not to panic.
+test "each minute of a night that's won can be drawn, and the player is kept informed" {
+  var night = Night.new(), log = Logbook.new(), frame = Frame.new((80, 24)), told = Set<Text>()
+  while not night.is_over() {
+    if night.minute % 3 == 0 { follow_route(edit night, 500) }
+    events = night.tick()
+    log.record(night, events)
+    told.extend(events.map(event => news.of_event(event).text))
+    told.add(advice.for_player(night).text)
+
+    frame = Frame.new((80, 24))
+    report.draw_timeline(edit frame, 1, log)
+    map.draw(edit frame, night, :big_bess)
+    desk.draw_dial(edit frame, 17, night)
+    desk.draw_throttle(edit frame, 21, night.generator(:big_bess))
+    expect frame.text().count("▼") == 1
+  }
+
+  expect told.has("Big Bess is running. Press 4 to take its throttle.")
+  expect told.has("Every home is lit! Hold it steady. The city wakes at 04:00.")
+  expect told.has("The kettles are going on. Keep up with them until 06:00.")
+  expect frame.text().contains("▇☼") and frame.text().count(" homes") == 11
 }

@@ -56,6 +56,10 @@ test "the arrows move the throttle, and the mill follows slowly" {
   expect player.screen().contains("72 of 2,400 kW") and player.screen().contains("72 kW spare")
 }
 
+test "right and left move the throttle as up and down do" {
+  expect after_keys(" \x1b[C\x1b[C\x1b[C\x1b[D").app.night.generator(:old_mill).throttle == 10
+}
+
 test "a lit district scores until it trips" {
   var player = after_keys(" a")
   player.wait(8)
@@ -88,6 +92,18 @@ test "a number starts a generator and takes its throttle, until it's cut off" {
   expect player.screen().contains("ready in 20 min") and player.screen().contains("throttle 5%")
   player.press("E")
   expect player.app.selected == :old_mill and player.screen().contains("throttle 0%")
+}
+
+test "a trip that cuts off the selected generator gives the throttle keys back to the mill" {
+  var player = after_keys(" aed2")
+  player.wait(2)
+  expect player.screen().contains("Dyers Row tripped!") and player.app.selected == :old_mill
+}
+
+test "a trip says how many districts it took with it" {
+  var player = after_keys(" abfjeiB")
+  player.wait(1)
+  expect player.screen().contains("Inkwell tripped, and took 2 districts with it!")
 }
 
 test "nothing can be switched during a pause" {
