@@ -75,6 +75,13 @@ pub fn App.obey(edit self, command: Command) {
   claim terminates
   claim command is :open(_) or @night.keeps_the_lights_of(old @night)
 
+  // The throttle keys move no generator but the selected one.
+  claim if command is :throttle(_) {
+    every i, each in @night.generators {
+      each.plant == old @selected or each == (old @night).generators[i]
+    }
+  }
+
   if @phase is not :playing { return }
 
   @carry_out(command) catch refusal { @announce(news.of_refusal(refusal, @night)) }

@@ -1,6 +1,7 @@
-fn map_after(districts: [District]) -> List<Text> {
+fn map_after(districts: [District], minutes: Int = 0) -> List<Text> {
   var night = Night.new(), frame = Frame.new((80, 16))
   for district in districts { night.close_switch(district) }
+  for _ in 0..minutes { _ = night.tick() }
   draw(edit frame, night, :old_mill)
   frame.text().lines().map(line => "{line}")
 }
@@ -35,4 +36,15 @@ test "windows light up, and lines show how far the power has got" {
 test "a plant is marked as ready once power reaches it" {
   expect not map_after([:alder_quay, :eelmarket])[15].contains("› +3,000 kW")
   expect map_after([:alder_quay, :eelmarket, :dyers_row])[15].contains("› +3,000 kW")
+}
+
+test "windows flicker once the needle is low, and not before" {
+  expect not map_after([:alder_quay], minutes: 3)[3].contains("▫")
+  expect map_after([:alder_quay], minutes: 7)[3].contains("▫")
+}
+
+test "a switch that tripped counts down its wait, and is then marked as ready" {
+  expect map_after([:alder_quay], minutes: 9)[5].contains("wait 30 min")
+  expect map_after([:alder_quay], minutes: 38)[5].contains("wait 1 min")
+  expect map_after([:alder_quay], minutes: 39)[5].contains("› 849 kW")
 }

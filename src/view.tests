@@ -49,6 +49,14 @@ test "the clock waits for Space, and stops for a pause" {
   expect player.screen().contains("20:05")
 }
 
+test "a minute of the night takes 300 ms" {
+  var player = after_keys(" ")
+  player.session.advance(299ms)
+  expect player.screen().contains("20:00")
+  player.session.advance(1ms)
+  expect player.screen().contains("20:01")
+}
+
 test "the arrows move the throttle, and the mill follows slowly" {
   var player = after_keys(" {up}{up}{up}{down}")
   player.wait(3)
@@ -92,6 +100,11 @@ test "a number starts a generator and takes its throttle, until it's cut off" {
   expect player.screen().contains("ready in 20 min") and player.screen().contains("throttle 5%")
   player.press("E")
   expect player.app.selected == :old_mill and player.screen().contains("throttle 0%")
+}
+
+test "a number takes the throttle keys back, unless its generator can't start" {
+  expect after_keys(" aed21").app.selected == :old_mill
+  expect after_keys(" aed23").app.selected == :gasworks
 }
 
 test "a trip that cuts off the selected generator gives the throttle keys back to the mill" {

@@ -1,0 +1,36 @@
+// The dial's ends are in columns 9 and 69.
+test column_of {
+  -1000 => 9
+  -999  => 10
+  0     => 39
+  999   => 68
+  1000  => 69
+}
+
+fn dial_of(night: Night) -> List<Text> {
+  var frame = Frame.new((80, 3))
+  draw_dial(edit frame, 0, night)
+  frame.text().lines().map(line => "{line}")
+}
+
+test "a shortage takes the needle toward TRIP, and the dial says how large it is" {
+  var night = Night.new()
+  night.close_switch(:alder_quay)
+  for _ in 0..4 { _ = night.tick() }
+  expect dial_of(night) == [
+    "                 ‹‹‹‹ ▼",
+    "   TRIP  █╍╍╍╍╍╍╍╍╍╍╍━┃━━━━━━━━━━━━━━━━╋━━━━━━━━━━━━━━━━━━╍╍╍╍╍╍╍╍╍╍╍█  BLOW",
+    "         demand 725 kW            725 kW short             supply 0 kW",
+  ]
+}
+
+test "a surplus takes the needle toward BLOW" {
+  var night = Night.new()
+  for _ in 0..20 { night.nudge_throttle(:old_mill, :up) }
+  for _ in 0..15 { _ = night.tick() }
+  expect dial_of(night) == [
+    "                                                    ▼ ››",
+    "   TRIP  █╍╍╍╍╍╍╍╍╍╍╍━━━━━━━━━━━━━━━━━━╋━━━━━━━━━━━━┃━━━━━╍╍╍╍╍╍╍╍╍╍╍█  BLOW",
+    "         demand 0 kW              360 kW spare           supply 360 kW",
+  ]
+}
