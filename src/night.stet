@@ -238,12 +238,18 @@ pub fn Night.tick(edit self) -> List<Event> {
   }
 
   var events = @run_generators()
+
+  // The bound on each output is slow to prove without this.
+  prove every i, each in @generators {
+    each.output <= (old @generators)[i].output + rating_of(each.plant).ramp
+  }
+
   @needle = @next_needle()
   if @needle == -dial_end { events.push(@trip_newest()) }
   if @needle == dial_end { events.push(@blow_valve()) }
 
   points = @lit_households()
-  for edit each in @loads { each.tick(@grid.is_lit(each.district)) }
+  tick_loads(edit @loads, @grid, @minute)
   @score += points
   @minute += 1
   events
@@ -263,6 +269,17 @@ fn Night.run_generators(edit self) -> List<Event> {
   }
 
   events
+}
+
+fn tick_loads(edit loads: List<Load>, grid: Grid, minute: Minute) {
+  proved require minute < night_minutes and every each in loads { each.is_possible_at(minute) }
+  claim every i, each in loads {
+    each.district == (old loads)[i].district
+      and each.is_possible_at(minute + 1)
+      and each.is_a_minute_after((old loads)[i], is_lit: grid.lit.has(each.district))
+  }
+
+  for edit each in loads { each.tick(grid.is_lit(each.district)) }
 }
 
 fn Night.trip_newest(edit self) -> Event {
