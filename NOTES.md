@@ -9,7 +9,7 @@
 1. A district is lit only while closed lines connect it to a running generator.
 2. When the needle falls too far, the district that I connected last trips first. Nothing goes dark by itself at any other time.
 3. Each lit household earns me exactly one point per tick, and nothing else changes my score.
-4. A new generator starts, and keeps going, only while power reaches it.
+4. A new generator starts, and keeps going, only while power reaches it. Opening a switch or a trip never disturbs one that power still reaches.
 5. The longer I leave a district dark, the bigger its surge. Flicking its switch doesn't shrink it.
 6. A generator never speeds up faster than its own slow rate, whatever I press.
 7. With good timing I can light the whole city by morning, and mashing keys does worse.
@@ -24,4 +24,5 @@
 - A blown valve also pulls that generator's throttle back, and returns the needle to the middle.
 - A generator slows down twice as fast as it speeds up. A new one draws power while it warms up, and its throttle can be set meanwhile. If it's cut off, it has to warm up again, and the throttle keys go back to the mill.
 - No switch or throttle can be moved during a pause. A window that's too small pauses the game.
+- Everything on the screen is visible in 16 colors too, and nothing is shown by color alone.
 - The best score counts only nights that were played to the end, and lasts until the program quits.
