@@ -57,6 +57,19 @@ test "a minute of the night takes 300 ms" {
   expect player.screen().contains("20:01")
 }
 
+test "tapping Space doesn't hold the clock still" {
+  var player = after_keys("")
+  for _ in 0..6 {
+    player.press(" {up}")
+    player.session.advance(150ms)
+    _ = player.screen()
+    player.press(" ")
+  }
+
+  expect player.app.night.generator(:old_mill).throttle == 30
+  expect player.app.night.minute == 3
+}
+
 test "the arrows move the throttle, and the mill follows slowly" {
   var player = after_keys(" {up}{up}{up}{down}")
   player.wait(3)
