@@ -70,6 +70,48 @@ test "tapping Space doesn't hold the clock still" {
   expect player.app.night.minute == 3
 }
 
+// Some play and then an interruption, each for a number of steps of 50 ms.
+type Stretch { playing: Steps, interruption: Interruption, away: Steps }
+type Steps = Int where 0 <= it <= 8
+type Interruption = space | q | briefing | small_window | throttle | restart
+
+fn Player.wait_steps(edit self, steps: Steps) {
+  for _ in 0..steps {
+    @session.advance(50ms)
+    _ = @screen()
+  }
+}
+
+test "the clock shows a minute for each 300 ms of play, however that's broken up" (
+  stretches: List<Stretch>,
+) {
+  var player = after_keys(" "), played = 0
+  for stretch in stretches.first_items(6) {
+    player.wait_steps(stretch.playing)
+    played += stretch.playing
+    match stretch.interruption {
+      :space | :restart => player.press(" ")
+      :q => player.press("q")
+      :briefing => player.press("?")
+      :small_window => player.resize((79, 24))
+      :throttle => player.press(up)
+    }
+
+    player.wait_steps(stretch.away)
+    player.resize((80, 24))
+    match stretch.interruption {
+      :throttle => played += stretch.away
+      :restart => {
+        player.press("r")
+        played = 0
+      }
+      else => player.press(" ")
+    }
+
+    expect player.app.phase == :playing and player.app.night.minute == played / 6
+  }
+}
+
 test "the arrows move the throttle, and the mill follows slowly" {
   var player = after_keys(" {up}{up}{up}{down}")
   player.wait(3)
