@@ -23,6 +23,6 @@
 - One district trips in each minute that the needle is at the bottom. It earns nothing for that minute, and its switch can't be closed for the next 30. A switch that the player opened, or that only lost its feed, has no wait.
 - A blown valve also pulls that generator's throttle back, and returns the needle to the middle.
 - A generator slows down twice as fast as it speeds up. A new one draws power while it warms up, and its throttle can be set meanwhile. If it's cut off, it has to warm up again, and the throttle keys go back to the mill.
-- No switch or throttle can be moved during a pause. A window that's too small pauses the game.
+- No switch or throttle can be moved during a pause, and the minute goes on from where it stopped. A window that's too small pauses the game.
 - Everything on the screen is visible in 16 colors too, and nothing is shown by color alone.
 - The best score counts only nights that were played to the end, and lasts until the program quits.

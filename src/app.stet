@@ -5,6 +5,7 @@ import ./hours { night_minutes }
 import ./news { News }
 import ./night { Night }
 import ./report { Logbook }
+import ./stopwatch { Stopwatch }
 
 pub type Phase = briefing | playing | paused | morning
 
@@ -21,6 +22,7 @@ const news_minutes = 20
 pub type App {
   pub readonly night: Night,
   pub readonly phase: Phase = :briefing,
+  pub readonly stopwatch: Stopwatch = Stopwatch.new(),
   pub readonly selected: Plant = :old_mill,
   pub readonly log: Logbook = Logbook.new(),
   // The highest score of the earlier nights that were played to the end.
@@ -55,6 +57,9 @@ pub fn App.show_briefing(edit self) {
   if @phase is :playing | :paused { @phase = :briefing }
 }
 
+// `now` is how long the program has been running.
+pub fn App.keep_time(edit self, now: Duration) { @stopwatch.follow(@phase is :playing, now) }
+
 pub fn App.restart(edit self) {
   claim never panics
   claim @night.minute == 0 and @night.score == 0
@@ -69,7 +74,7 @@ pub fn App.restart(edit self) {
   self = App { night: Night.new(), phase: :playing, best }
 }
 
-// Commands only count while the clock runs, so a pause can't be used to time a switch.
+// Commands only count while the clock runs, so the night can't be played standing still.
 pub fn App.obey(edit self, command: Command) {
   claim never panics
   claim terminates
@@ -109,6 +114,7 @@ pub fn App.tick(edit self) {
 
   if @phase is not :playing { return }
 
+  @stopwatch = Stopwatch.new()
   events = @night.tick()
   @log.record(@night, events)
   if @night.is_over() { @phase = :morning }

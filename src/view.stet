@@ -13,15 +13,13 @@ import ./news { News, Tone, time_of_day }
 import ./night { Night }
 import ./palette
 import ./report
-
-// One minute of the night.
-const tick = 300ms
+import ./stopwatch { Stopwatch, minute_length }
 
 const board_columns = 80
 const board_rows = 24
 
 // This runs again after every key or timer, so change the state only inside a handler, such as
-// `if ui.is_pressed(…)` or `if ui.every(…)`.
+// `if ui.is_pressed(…)` or `if ui.every(…)`, or in a way that's harmless to repeat.
 pub fn show(edit app: App) {
   sky = palette.sky(night_minutes - app.night.minute)
   ui.column(height: :fill, style: Style { background: sky }, () => {
@@ -31,6 +29,8 @@ pub fn show(edit app: App) {
       } else {
         ask_for_room(edit app, columns, rows)
       }
+
+      app.keep_time(ui.elapsed())
     })
   })
 }
@@ -73,7 +73,13 @@ fn handle_play(edit app: App) {
 
   // The q key is next to a, so one slip of a finger only pauses.
   if ui.is_pressed(:char(' ')) or ui.is_pressed(:char('q')) { app.pause() }
-  if ui.every("minute", tick) { app.tick() }
+  if is_minute_up(app.stopwatch) { app.tick() }
+}
+
+// The steady beat starts afresh after a pause, so a minute that was interrupted is finished first.
+fn is_minute_up(watch: Stopwatch) -> Bool {
+  if watch.left < minute_length { return ui.after("rest of the minute", watch.left) }
+  ui.every("minute", minute_length)
 }
 
 fn handle_break(edit app: App) {
