@@ -54,6 +54,18 @@ test "a high needle is warned of before the valve blows" {
   expect for_player(night).text == "Too much power! Close a switch, or throttle down."
 }
 
+test "a high needle that has only just turned is no time to throttle up" {
+  var night = Night.new()
+  for _ in 0..6 { night.nudge_throttle(:old_mill, :up) }
+  for _ in 0..15 { _ = night.tick() }
+  night.close_switch(:alder_quay)
+  for _ in 0..150 { expect night.tick().is_empty() }
+  night.nudge_throttle(:old_mill, :down)
+  for _ in 0..2 { _ = night.tick() }
+  expect night.needle > 900 and night.supply() > night.demand()
+  expect for_player(night).text == "The needle is still high, but it's coming back."
+}
+
 test "a generator that power has reached is pointed out" {
   night = night_with([:alder_quay, :bellfoot, :cockle_bay])
   expect for_player(night).text == "Power has reached Tide Race. Press 3 to start it."
