@@ -17,6 +17,9 @@ const lowest_cue = 200
 const minutes_to_look_ahead = 30
 
 pub fn for_player(night: Night) -> News {
+  // No other advice takes the place of a warning, and there's no warning without cause.
+  claim (result.tone is :warning) == (zone_of(night.needle) is not :safe)
+
   if alarm(night) is some(text) { return News { text, tone: :warning } }
   if opening(night) is some(text) { return News { text, tone: :good } }
   News { text: general_advice(night), tone: :calm }
