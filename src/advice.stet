@@ -25,19 +25,18 @@ pub fn for_player(night: Night) -> News {
   News { text: general_advice(night), tone: :calm }
 }
 
-// The needle is outside the safe band, and isn't on its way back.
+// The needle is outside the safe band.
 fn alarm(night: Night) -> Text? {
   match zone_of(night.needle) {
-    :low if night.next_needle() <= night.needle => {
-      newest = try night.grid.lit.last()
+    :safe => none
+    :low if night.next_needle() > night.needle => "The needle is coming back. Let it recover."
+    :low => {
+      newest = night.grid.lit.last() else panic("the needle stayed low, though nothing drew power")
       "Too little power! Throttle up, or {newest.title} will trip."
     }
-    :high if night.next_needle() >= night.needle => if ready_districts(night).is_empty() {
-      "Too much power! Throttle down."
-    } else {
-      "Too much power! Close a switch, or throttle down."
-    }
-    else => none
+    :high if night.next_needle() < night.needle => "The needle is still high, but it's coming back."
+    :high if ready_districts(night).is_empty() => "Too much power! Throttle down."
+    :high => "Too much power! Close a switch, or throttle down."
   }
 }
 
@@ -59,8 +58,6 @@ fn general_advice(night: Night) -> Text {
   is_all_lit = night.grid.lit.size == District.all.size
   if night.grid.lit.is_empty() and night.generator(:old_mill).throttle < 25 {
     "Hold ↑ to throttle up the Old Mill."
-  } else if zone_of(night.needle) is :low {
-    "The needle is coming back. Let it recover."
   } else if is_all_lit and night.minute < morning_rush {
     "Every home is lit! Hold it steady. The city wakes at {time_of_day(morning_rush)}."
   } else if is_all_lit {
