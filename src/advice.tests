@@ -48,6 +48,17 @@ test "a low needle that's recovering is no time to close a switch" {
   expect for_player(night).text == "The needle is coming back. Let it recover."
 }
 
+test "a needle that a slowing generator is about to drop isn't said to be coming back" {
+  var night = night_with([:alder_quay])
+  for _ in 0..3 { night.nudge_throttle(:old_mill, :up) }
+  for _ in 0..13 { expect night.tick().is_empty() }
+  for _ in 0..3 { night.nudge_throttle(:old_mill, :down) }
+  (advice, before) = (for_player(night).text, night.needle)
+  _ = night.tick()
+  expect night.needle < before
+  expect advice == "Too little power! Throttle up, or Alder Quay will trip."
+}
+
 test "a high needle is warned of before the valve blows" {
   var night = night_at_full_throttle()
   for _ in 0..20 { expect night.tick().is_empty() }
