@@ -93,8 +93,12 @@ pub fn Night.capacity(self) -> Int {
   @generators.sum(each => if each.state is :running { each.rating().capacity } else { 0 })
 }
 
-// Where the present balance takes the needle in one minute.
-pub fn Night.next_needle(self) -> Needle { swing(@needle, @supply() - @demand(), @capacity()) }
+// Where the next tick will swing the needle, if the player does nothing first.
+pub fn Night.next_needle(self) -> Needle {
+  claim result == @coming_needle()
+
+  swing(@needle, @supply() - @demand(), @capacity())
+}
 
 // Each lit district draws its usual load, and the whole of its surge on top.
 spec fn Night.drawn_by_homes(self) -> Int {
@@ -107,6 +111,8 @@ spec fn Night.coming_surplus(self) -> Int {
 }
 
 spec fn Night.coming_capacity(self) -> Int { @generators.sum(each => each.next_capacity()) }
+
+spec fn Night.coming_needle(self) -> Int { swing(@needle, @coming_surplus(), @coming_capacity()) }
 
 // What the player does never changes the score, the clock, the needle, a surge or a switch's wait,
 // and never adds to a generator's output. Only time does those.
@@ -198,7 +204,7 @@ pub fn Night.tick(edit self) -> List<Event> {
   claim @score == old @score + @grid.lit.sum(district => district.households)
 
   // Supply and demand move the needle. At the top, a valve returns it to the middle.
-  spec swung = swing(old @needle, (old self).coming_surplus(), (old self).coming_capacity())
+  spec swung = (old self).coming_needle()
   claim @needle == if swung == dial_end { 0 } else { swung }
 
   // The newest district trips when the needle hits the bottom, and nothing does at any other time.
