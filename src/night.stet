@@ -97,8 +97,12 @@ pub fn Night.capacity(self) -> Int {
 pub fn Night.next_needle(self) -> Needle {
   claim result == @coming_needle()
 
-  swing(@needle, @supply() - @demand(), @capacity())
+  var next = copy self
+  _ = next.run_generators()
+  next.swung_needle()
 }
+
+fn Night.swung_needle(self) -> Needle { swing(@needle, @supply() - @demand(), @capacity()) }
 
 // Each lit district draws its usual load, and the whole of its surge on top.
 spec fn Night.drawn_by_homes(self) -> Int {
@@ -250,7 +254,7 @@ pub fn Night.tick(edit self) -> List<Event> {
     each.output <= (old @generators)[i].output + rating_of(each.plant).ramp
   }
 
-  @needle = @next_needle()
+  @needle = @swung_needle()
   if @needle == -dial_end { events.push(@trip_newest()) }
   if @needle == dial_end { events.push(@blow_valve()) }
 
