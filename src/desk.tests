@@ -34,3 +34,10 @@ test "a surplus takes the needle toward BLOW" {
     "         demand 0 kW              360 kW spare           supply 360 kW",
   ]
 }
+
+test "a needle that has just left the safe band isn't drawn on its solid line" {
+  var night = Night.new()
+  for _ in 0..2 { night.nudge_throttle(:old_mill, :up) }
+  while zone_of(night.needle) is :safe { _ = night.tick() }
+  expect dial_of(Night.new())[1].char_list()[column_of(night.needle)] == '╍'
+}
