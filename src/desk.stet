@@ -16,12 +16,15 @@ table style_of(zone: Zone) -> Style {
   :low or :high => palette.warning
 }
 
+// The zone that the dial is painted with, this many cells from its center.
+fn zone_at(offset: Int) -> Zone { zone_of(offset * dial_end / dial_reach) }
+
 // Takes three rows.
 pub fn draw_dial(edit frame: Frame, top: Int, night: Night) {
   frame.put(dial_center - dial_reach - 6, top + 1, "TRIP", palette.bad)
   frame.put(dial_center + dial_reach + 3, top + 1, "BLOW", palette.bad)
   for offset in -dial_reach..=dial_reach {
-    zone = zone_of(offset * dial_end / dial_reach)
+    zone = zone_at(offset)
     (glyph, style) = match zone {
       _ if offset.abs() == dial_reach => ("█", palette.bad)
       :safe => (if offset == 0 { "╋" } else { "━" }, style_of(zone))
@@ -62,8 +65,13 @@ fn draw_needle(edit frame: Frame, top: Int, night: Night) {
   }
 }
 
-// Rounds toward the center, so that the needle touches an end only when something trips.
-fn column_of(needle: Needle) -> Int { dial_center + needle * dial_reach / dial_end }
+fn column_of(needle: Needle) -> Int {
+  // The needle stands on the zone that it's in, and touches an end only when it has got there.
+  claim zone_at(result - dial_center) == zone_of(needle)
+  claim ((result - dial_center).abs() >= dial_reach) == (needle.abs() == dial_end)
+
+  dial_center + needle * dial_reach / dial_end
+}
 
 // Takes one row.
 pub fn draw_throttle(edit frame: Frame, row: Int, generator: Generator) {
