@@ -19,7 +19,7 @@ test "a shortage takes the needle toward TRIP, and the dial says how large it is
   for _ in 0..4 { _ = night.tick() }
   expect dial_of(night) == [
     "                 ‹‹‹‹ ▼",
-    "   TRIP  █╍╍╍╍╍╍╍╍╍╍╍━┃━━━━━━━━━━━━━━━━╋━━━━━━━━━━━━━━━━━━╍╍╍╍╍╍╍╍╍╍╍█  BLOW",
+    "   TRIP  █╍╍╍╍╍╍╍╍╍╍╍╍┃━━━━━━━━━━━━━━━━╋━━━━━━━━━━━━━━━━━╍╍╍╍╍╍╍╍╍╍╍╍█  BLOW",
     "         demand 725 kW            725 kW short             supply 0 kW",
   ]
 }
@@ -30,7 +30,7 @@ test "a surplus takes the needle toward BLOW" {
   for _ in 0..15 { _ = night.tick() }
   expect dial_of(night) == [
     "                                                    ▼ ››",
-    "   TRIP  █╍╍╍╍╍╍╍╍╍╍╍━━━━━━━━━━━━━━━━━━╋━━━━━━━━━━━━┃━━━━━╍╍╍╍╍╍╍╍╍╍╍█  BLOW",
+    "   TRIP  █╍╍╍╍╍╍╍╍╍╍╍╍━━━━━━━━━━━━━━━━━╋━━━━━━━━━━━━┃━━━━╍╍╍╍╍╍╍╍╍╍╍╍█  BLOW",
     "         demand 0 kW              360 kW spare           supply 360 kW",
   ]
 }

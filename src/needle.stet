@@ -19,7 +19,7 @@ pub type Kilowatts = Int where -1_000_000 <= it <= 1_000_000
 pub type Zone = low | safe | high
 
 pub fn zone_of(needle: Needle) -> Zone {
-  if needle < -safe_band { :low } else if needle > safe_band { :high } else { :safe }
+  if needle <= -safe_band { :low } else if needle >= safe_band { :high } else { :safe }
 }
 
 // Where the needle is a minute later. `surplus` is supply less demand.

@@ -20,8 +20,8 @@ test "a large imbalance takes a while to get to the end of the dial" {
 test "a larger grid is steadier" { expect swing(0, -500, 2400) < swing(0, -500, 18_400) < 0 }
 
 test zone_of {
-  -601 => :low
-  -600 => :safe
-  600  => :safe
-  601  => :high
+  -600 => :low
+  -599 => :safe
+  599  => :safe
+  600  => :high
 }
