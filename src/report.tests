@@ -15,6 +15,12 @@ test "the timeline grows with the light, and marks a collapse" {
   expect frame.text().trim() == "▁▄▇▇▁{"·".repeat(70)}☼"
 }
 
+test "without color, the timeline tells a blackout from a few lit districts" {
+  var frame = Frame.new((80, 1))
+  draw_timeline(edit frame, 0, Logbook { lit_homes: List.filled(8, 2100) + [0] })
+  expect frame.text().trim().starts_with("▁_·")
+}
+
 test "the report says since when every home has been lit" {
   var night = Night.new()
   for district in [District.alder_quay, :eelmarket] { night.close_switch(district) }
