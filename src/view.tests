@@ -1,5 +1,6 @@
 // A Session runs the view with no terminal.
 import colors { ColorSupport }
+import random
 
 const up = "\x1b[A"
 const down = "\x1b[B"
@@ -313,6 +314,47 @@ test "with no colors, the selected generator still stands out" {
   var player = after_keys(keys)
   plates = player.runs(:no_color).filter(run => run.style.reverse and run.text.size > 1)
   expect plates.map(run => "{run.text.trim()}") == [title]
+}
+
+// The news, the dial, the throttle, the coach, each cell of the timeline and each tile of the map.
+fn parts_of(board: Frame) -> List<Frame> {
+  var places: List<(Int, Int, Int, Int)> = [
+    (0, 16, 80, 1),
+    (0, 17, 80, 2),
+    (0, 21, 80, 1),
+    (0, 22, 80, 1),
+  ]
+  for column in 2..77 { places.push((column, 1, 1, 1)) }
+  for i in 0..15 { places.push((2 + i % 5 * 16, 2 + i / 5 * 5, 12, 4)) }
+  rows = board.runs()
+  places.map(((left, top, columns, height)) => {
+    var part = Frame.new((columns, height))
+    for row in 0..height { part.put_row(-left, row, rows[top + row]) }
+    part
+  })
+}
+
+// What's left of a frame when it has no color.
+fn uncolored(frame: Frame) -> Text {
+  reversed = frame.runs().flat_map(row => row.filter(run => run.style.reverse).map(run => run.text))
+  "{frame.text()}{reversed.join("")}"
+}
+
+test "whatever looks the same without color looks the same with it" (seed: u8) {
+  var app = App.new(), rng = random.new(seed), looks = Map<Text, List<List<tui.Run>>>()
+  app.resume()
+  for _ in 0..150 {
+    app.obey(:throttle(if rng.below(3) == 0 { :down } else { :up }))
+    app.obey(:select(Plant.all[rng.below(4)]))
+    app.obey(:close(District.all[rng.below(11)]))
+    app.tick()
+
+    var board = Frame.new((80, 24))
+    draw_board(edit board, app)
+    for part in parts_of(board) {
+      expect looks.get_or_insert(uncolored(part), part.runs()) == part.runs()
+    }
+  }
 }
 
 type Burst { keys: List<u8>, minutes: Minutes }
