@@ -30,7 +30,8 @@ pub fn draw_timeline(edit frame: Frame, row: Int, log: Logbook) {
   for column, minutes in log.lit_homes.chunks(minutes_per_column).list() {
     homes = minutes.min() else panic("a chunk is never empty")
     bar = bars[homes * (bars.size - 1) / total_households]
-    frame.put(2 + column, row, bar, if homes == 0 { palette.faint } else { palette.timeline })
+    (glyph, style) = if homes == 0 { ("_", palette.faint) } else { (bar, palette.timeline) }
+    frame.put(2 + column, row, glyph, style)
   }
 }
 

@@ -12,7 +12,7 @@ test "the timeline grows with the light, and marks a collapse" {
   var frame = Frame.new((80, 1))
   lit_homes = [0, 6600, 13_200, 13_200].flat_map(homes => List.filled(8, homes)) + [400]
   draw_timeline(edit frame, 0, Logbook { lit_homes })
-  expect frame.text().trim() == "▁▄▇▇▁{"·".repeat(70)}☼"
+  expect frame.text().trim() == "_▄▇▇▁{"·".repeat(70)}☼"
 }
 
 test "without color, the timeline tells a blackout from a few lit districts" {

@@ -340,10 +340,11 @@ fn uncolored(frame: Frame) -> Text {
   "{frame.text()}{reversed.join("")}"
 }
 
-test "whatever looks the same without color looks the same with it" (seed: u8) {
+test "whatever looks the same without color looks the same with it" {
+  seed = each(0..8)
   var app = App.new(), rng = random.new(seed), looks = Map<Text, List<List<tui.Run>>>()
   app.resume()
-  for _ in 0..150 {
+  while not app.night.is_over() {
     app.obey(:throttle(if rng.below(3) == 0 { :down } else { :up }))
     app.obey(:select(Plant.all[rng.below(4)]))
     app.obey(:close(District.all[rng.below(11)]))
