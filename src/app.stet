@@ -38,6 +38,10 @@ pub type App {
   }
   claim every method except [restart, tick] { @night.is_same_moment_as(old @night) }
   claim every pub method except [restart, tick, obey] { @night == old @night }
+  // A command or a tick never starts the clock, and only dawn stops it.
+  claim every pub method except [restart, resume, pause, show_briefing] {
+    @phase == old @phase or @phase is :morning
+  }
 
 pub fn App.new() -> App {
   claim result.best is none
@@ -50,10 +54,14 @@ pub fn App.resume(edit self) {
 }
 
 pub fn App.pause(edit self) {
+  claim @phase is not :playing
+
   if @phase is :playing { @phase = :paused }
 }
 
 pub fn App.show_briefing(edit self) {
+  claim @phase is not :playing
+
   if @phase is :playing | :paused { @phase = :briefing }
 }
 
@@ -62,7 +70,7 @@ pub fn App.keep_time(edit self, now: Duration) { @stopwatch.follow(@phase is :pl
 
 pub fn App.restart(edit self) {
   claim never panics
-  claim @night.minute == 0 and @night.score == 0
+  claim @night.minute == 0 and @night.score == 0 and @night.grid.lit.is_empty()
 
   // A night that was abandoned doesn't count, however well it was going.
   claim if (old @night).minute < night_minutes { @best == old @best }
@@ -80,10 +88,16 @@ pub fn App.obey(edit self, command: Command) {
   claim terminates
   claim command is :open(_) or @night.keeps_the_lights_of(old @night)
 
-  // The throttle keys move no generator but the selected one.
-  claim if command is :throttle(_) {
-    every i, each in @night.generators {
-      each.plant == old @selected or each == (old @night).generators[i]
+  // Each command is carried out, on the switch or the generator that it's meant for.
+  claim if old @phase is :playing {
+    match command {
+      :close(district) => @night.is_after_closing(old @night, district)
+      :open(district) if (old @night).grid.lit.has(district) =>
+        @night.is_after_opening(old @night, district)
+      :open(_) => @night == old @night
+      :select(plant) => @night.is_after_starting(old @night, plant)
+        and @selected == if @night.generator(plant).state is :off { old @selected } else { plant }
+      :throttle(nudge) => @night.is_after_nudging(old @night, old @selected, nudge)
     }
   }
 

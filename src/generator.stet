@@ -51,8 +51,18 @@ pub fn Generator.start(edit self) {
 
 pub fn Generator.stop(edit self) { self = Generator { plant: @plant, state: :off } }
 
+// Only the throttle has moved, by 5% or as far as it goes. A generator that's off ignores it.
+pub spec fn Generator.is_after_nudging(self, before: Generator, nudge: Nudge) -> Bool {
+  step = if @state is :off { 0 } else if nudge is :up { 5 } else { -5 }
+  @state == before.state
+    and @output == before.output
+    and @throttle == (before.throttle + step).clamp(0, 100)
+}
+
 // The throttle can be set ahead of time, while the generator warms up.
 pub fn Generator.nudge(edit self, nudge: Nudge) {
+  claim @is_after_nudging(old self, nudge)
+
   if @state is :off { return }
   @throttle = match nudge {
     :up => min(@throttle + throttle_step, 100)

@@ -139,18 +139,23 @@ spec fn Night.cuts_off(self, plant: Plant) -> Bool {
   plant is not :old_mill and not @grid.lit.has(plant.district)
 }
 
+// The switch is open, there's power at it, and it isn't resetting after a trip.
+spec fn Night.can_close(self, district: District) -> Bool {
+  not @grid.lit.has(district)
+    and is_fed_by(@grid.lit, district)
+    and @resets_at[Int(district)] <= @minute
+}
+
+pub spec fn Night.is_after_closing(self, before: Night, district: District) -> Bool {
+  @generators == before.generators
+    and @grid.lit
+      == if before.can_close(district) { before.grid.lit + [district] } else { before.grid.lit }
+}
+
 // Closing a switch that's already closed does nothing, so a key that repeats is harmless.
 pub fn Night.close_switch(edit self, district: District) {
-  claim @generators == old @generators
-  claim succeeds
-    == ((old @grid).lit.has(district)
-      or is_fed_by((old @grid).lit, district) and old @resets_at[Int(district)] <= @minute)
-  claim @grid.lit
-    == if fails or (old @grid).lit.has(district) {
-      (old @grid).lit
-    } else {
-      (old @grid).lit + [district]
-    }
+  claim @is_after_closing(old self, district)
+  claim succeeds == @grid.lit.has(district)
 
   if @grid.is_lit(district) { return }
   if not @grid.reaches(district) { fail Refusal.no_power(district) }
@@ -159,11 +164,14 @@ pub fn Night.close_switch(edit self, district: District) {
 }
 
 // Any generator that this cuts off from the mill stops, and the others carry on as they were.
-pub fn Night.open_switch(edit self, district: District) {
-  claim @grid.is_after_opening(old @grid, district)
-  claim every i, each in @generators {
-    if not @cuts_off(each.plant) { each == (old @generators)[i] }
+pub spec fn Night.is_after_opening(self, before: Night, district: District) -> Bool {
+  @grid.is_after_opening(before.grid, district) and every i, each in @generators {
+    if not @cuts_off(each.plant) { each == before.generators[i] }
   }
+}
+
+pub fn Night.open_switch(edit self, district: District) {
+  claim @is_after_opening(old self, district)
 
   @grid.open(district)
   for edit each in @generators {
@@ -171,32 +179,39 @@ pub fn Night.open_switch(edit self, district: District) {
   }
 }
 
-// Does nothing to a generator that has already been started.
-pub fn Night.start_generator(edit self, plant: Plant) {
-  claim @grid == old @grid
-  claim if @grid.lit.has(plant.district) { succeeds and @generator(plant).state is not :off }
-  claim every i, before in old @generators {
-    if before.plant == plant and before.state is :off and succeeds {
+// A generator that's off begins to warm up if its district is lit, and no other is touched.
+pub spec fn Night.is_after_starting(self, before: Night, plant: Plant) -> Bool {
+  @grid == before.grid and every i, each in before.generators {
+    if each.plant == plant and each.state is :off and @grid.lit.has(plant.district) {
       @generators[i].state == :warming(rating_of(plant).warm_up_minutes)
     } else {
-      @generators[i] == before
+      @generators[i] == each
     }
   }
+}
+
+// Does nothing to a generator that has already been started.
+pub fn Night.start_generator(edit self, plant: Plant) {
+  claim @is_after_starting(old self, plant)
+  claim succeeds == (@generator(plant).state is not :off)
 
   if @generator(plant).state is not :off { return }
   if not @grid.is_lit(plant.district) { fail Refusal.cut_off(plant) }
   @generators[Int(plant)].start()
 }
 
-pub fn Night.nudge_throttle(edit self, plant: Plant, nudge: Nudge) {
-  claim @grid == old @grid
-  claim every i, before in old @generators {
-    if before.plant == plant {
-      @generators[i].state == before.state and @generators[i].output == before.output
+pub spec fn Night.is_after_nudging(self, before: Night, plant: Plant, nudge: Nudge) -> Bool {
+  @grid == before.grid and every i, each in before.generators {
+    if each.plant == plant {
+      @generators[i].is_after_nudging(each, nudge)
     } else {
-      @generators[i] == before
+      @generators[i] == each
     }
   }
+}
+
+pub fn Night.nudge_throttle(edit self, plant: Plant, nudge: Nudge) {
+  claim @is_after_nudging(old self, plant, nudge)
 
   @generators[Int(plant)].nudge(nudge)
 }
