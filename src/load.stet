@@ -41,8 +41,13 @@ pub fn Load.draw(self, minute: Minute) -> Int {
   @district.households * (usual_draw + rush) / 1000 + @surge()
 }
 
+// Light takes about 5% off a surge, and the dark leaves one of over 1 kW a home.
 pub spec fn Load.is_a_minute_after(self, before: Load, is_lit: Bool) -> Bool {
-  if is_lit { @surge() <= before.surge() } else { @surge() > before.surge() }
+  if is_lit {
+    @surge() <= before.surge() and @surge_per_home == before.surge_per_home * 95 / 100
+  } else {
+    @surge() > before.surge() and @surge() > @district.households
+  }
 }
 
 // Only time changes a surge, so flicking a switch between two ticks does nothing to it.

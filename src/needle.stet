@@ -34,6 +34,12 @@ pub fn swing(needle: Needle, surplus: Kilowatts, capacity: Kilowatts) -> Needle 
   claim if surplus * 100 < -15 * capacity { result < needle or result == -dial_end }
   claim if surplus * 100 > 15 * capacity { result > needle or result == dial_end }
 
+  // A grid that's nearly in balance never trips or blows, and one that's closer stays in the band.
+  claim if surplus.abs() * 100 <= 13 * capacity { result.abs() < dial_end }
+  claim if surplus.abs() * 100 <= 8 * capacity and zone_of(needle) is :safe {
+    zone_of(result) is :safe
+  }
+
   resting_point = surplus * dial_end * 100 / (imbalance_at_end * capacity)
   (needle + (resting_point - needle) / lag_minutes).clamp(-dial_end, dial_end)
 }

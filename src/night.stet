@@ -233,6 +233,9 @@ pub fn Night.tick(edit self) -> List<Event> {
     @grid == old @grid
   }
 
+  // The news and the morning report hear of each trip, and of no other.
+  claim result.count(event => event is :tripped(_, _)) == if @needle == -dial_end { 1 } else { 0 }
+
   // Only the switch that tripped is given a wait, and not those that lost their feed with it.
   claim every district: District {
     @minutes_to_reset(district)
