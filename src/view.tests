@@ -141,6 +141,25 @@ test "a key that repeats doesn't open a switch, but a capital does" {
   expect after_keys(" abB").app.night.grid.lit == [:alder_quay]
 }
 
+test "each district's letter closes its switch, and the capital opens it" {
+  keys = "abcedfghijk"
+  at = each(0..11)
+  key = keys[at..at + 1]
+  var player = after_keys(" {keys[..at]}{key}")
+  expect player.app.night.grid.lit.size == at + 1
+  newest = player.app.night.grid.lit[at]
+  expect newest.title.lower_ascii().starts_with(key)
+    and player.screen().contains("{key} {newest.title}")
+  player.press(key.upper_ascii())
+  expect player.app.night.grid.lit.size == at and not player.app.night.grid.is_lit(newest)
+}
+
+test "each generator's number gives it the throttle keys" {
+  (key, plant) = each(("1", Plant.old_mill), ("2", :gasworks), ("3", :tide_race), ("4", :big_bess))
+  night = after_keys(" abcedfghijk{key}{up}").app.night
+  expect Plant.all.filter(each => night.generator(each).throttle == 5) == [plant]
+}
+
 test "a command that's refused says why" {
   (keys, reason) = each(
     (" c", "No power reaches Cockle Bay"),
