@@ -1,4 +1,5 @@
 // A Session runs the view with no terminal.
+import arrays
 import colors { ColorSupport }
 import random
 
@@ -293,18 +294,52 @@ fn Player.runs(edit self, palette: ColorSupport) -> List<tui.Run> {
   terminal.frame(0).runs().flat_map(row => row.filter(run => not run.text.is_blank()))
 }
 
-// The terminal's usual colors could be anything, so they don't count as visible.
+// A color as xterm shows it. The terminal's usual colors could be anything.
+fn channels_of(color: tui.Color) -> [Int; 3]? {
+  match color {
+    :usual => none
+    :black => [0, 0, 0]
+    :red => [205, 0, 0]
+    :green => [0, 205, 0]
+    :yellow => [205, 205, 0]
+    :blue => [0, 0, 238]
+    :magenta => [205, 0, 205]
+    :cyan => [0, 205, 205]
+    :white => [229, 229, 229]
+    :numbered(0..=7) => panic("the first eight colors come by name")
+    :numbered(8) => [127, 127, 127]
+    :numbered(12) => [92, 92, 255]
+    :numbered(n) if n < 16 => arrays.map([1, 2, 4], bit => Int(n) / bit % 2 * 255)
+    :numbered(n) if n < 232 =>
+      arrays.map([36, 6, 1], step => [0, 95, 135, 175, 215, 255][(Int(n) - 16) / step % 6])
+    :numbered(n) => [8 + 10 * (Int(n) - 232); 3]
+    :rgb(red, green, blue) => [Int(red), Int(green), Int(blue)]
+  }
+}
+
+fn luminance_of(color: tui.Color) -> F64? {
+  light = arrays.map(try channels_of(color), level => colors.srgb_to_linear(F64(level) / 255.0))
+  0.2126 * light[0] + 0.7152 * light[1] + 0.0722 * light[2]
+}
+
+// WCAG's ratio, which runs from 1 for equal colors to 21 for black and white.
+fn contrast_of(style: Style) -> F64? {
+  (a, b) = (try luminance_of(style.color), try luminance_of(style.background))
+  (max(a, b) + 0.05) / (min(a, b) + 0.05)
+}
+
+// Words and figures need WCAG's 4.5. The scenery is meant to be dim, as the city is dark.
 fn Player.invisible_text(edit self, palette: ColorSupport) -> List<Text> {
   runs = @runs(palette).filter(run => {
-    run.style.color == run.style.background
-      or run.style.color is :usual
-      or run.style.background is :usual
+    contrast = contrast_of(run.style) else return true
+    is_words = run.text.bytes.any(byte => byte.is_letter() or byte.is_digit())
+    contrast < if is_words { 4.5 } else { 1.2 }
   })
 
   runs.map(run => run.text)
 }
 
-test "nothing is drawn in the color of its background, in any palette or under any sky" {
+test "words can be read and the scenery can be seen, in any palette or under any sky" {
   palette = each(ColorSupport.ansi16, :ansi256, :true_color)
   var player = after_keys(" ")
 
