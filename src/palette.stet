@@ -1,11 +1,14 @@
 // The colors. Nothing is shown by color alone, so the game can be played with NO_COLOR set.
 import extra/tui { Color, Style }
+import ./hours { Minute }
 
 const dawn_minutes = 90
 
 // The sky pales toward the end of the night. If it were any less gray, a terminal with 16 colors
 // would show it in the same blue as the water and the dark roofs.
-pub fn sky(minutes_left: Int) -> Color {
+pub fn sky(minutes_left: Minute) -> Color {
+  claim never panics
+
   light = max(dawn_minutes - minutes_left, 0)
   :rgb(u8(12 + light / 4), u8(14 + light / 5), u8(30 + light / 4))
 }

@@ -15,6 +15,7 @@ pub type Logbook {
   lit_homes: List<Int> = [],
   events: List<Event> = [],
 }
+  claim every homes in @lit_homes { 0 <= homes <= total_households }
 
 pub fn Logbook.new() -> Logbook { Logbook {} }
 

@@ -103,6 +103,9 @@ table key_help(phase: app.Phase) -> Str {
 }
 
 fn draw_board(edit board: Frame, app: App) {
+  proved require board.columns == board_columns
+  claim never panics
+
   draw_header(edit board, app.night)
   report.draw_timeline(edit board, 1, app.log)
   map.draw(edit board, app.night, app.selected)
