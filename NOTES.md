@@ -1,16 +1,18 @@
 # Notes
 
 ## Open questions
-- **Can part of the city run as an island?** The spec has one needle, so there is one grid. The Old Mill never stops, and any other generator stops if it loses its path to the mill.
+- **Can part of the city run as an island?** The spec has one needle, so there is one grid. The Old Mill never stops, and any other generator stops if it loses its path to the mill. So opening Alder Quay darkens everything, even a district beside a running Gasworks. The alternative is a needle for each island.
+- **Does a generator that gives nothing count as running?** Yes. The idle mill lights whatever is switched on until the needle trips it, one district a minute, so closing switches with no throttle at all can earn over 700,000 points. The alternative is to trip at once when there's no supply.
 - **Can a switch be closed ahead of the power?** No. It's refused until a line brings power to it, and it opens by itself when the power goes. So a district is lit exactly while its switch is closed.
 - **What if the needle rises too far?** The spec only says what a fall does. Here the generator that's giving the most loses half its output, so that a full throttle isn't free.
+- **Should the coach teach shedding load?** It doesn't. For a low needle it says "Throttle up" even when every throttle is at 100%. The alternative is to suggest opening the newest switch, which saves its 30-minute wait.
 
 ## Rules that must always hold
 1. A district is lit only while closed lines connect it to a running generator.
 2. When the needle falls too far, the district that I connected last trips first. Nothing goes dark by itself at any other time.
 3. Each lit household earns me exactly one point per tick, and nothing else changes my score.
 4. A new generator starts, and keeps going, only while power reaches it. Opening a switch or a trip never disturbs one that power still reaches.
-5. The longer I leave a district dark, the bigger its surge. Flicking its switch doesn't shrink it.
+5. The longer I leave a district dark, the bigger its surge. Only a minute of light shrinks it, so flicking its switch between two ticks doesn't.
 6. A generator never speeds up faster than its own slow rate, whatever I press.
 7. With good timing I can light the whole city by morning, and mashing keys does worse.
 
@@ -21,8 +23,10 @@
 - The safe band is the middle 60% of the dial. Outside it the player is warned, and on the low side the windows flicker, but nothing trips until the needle gets to an end.
 - The more generators are running, the less a given imbalance moves the needle.
 - One district trips in each minute that the needle is at the bottom. It earns nothing for that minute, and its switch can't be closed for the next 30. A switch that the player opened, or that only lost its feed, has no wait.
+- A district that's opened and closed again between two ticks becomes the newest, with no new surge.
 - A blown valve also pulls that generator's throttle back, and returns the needle to the middle.
 - A generator slows down twice as fast as it speeds up. A new one draws power while it warms up, and its throttle can be set meanwhile. If it's cut off, it has to warm up again, and the throttle keys go back to the mill.
 - No switch or throttle can be moved during a pause, and the minute goes on from where it stopped. A window that's too small pauses the game.
+- A message stays for 20 minutes or until the next one, even if it has stopped being true. Of two in one minute only one is shown, and a trip or a valve comes before a generator that's ready.
 - Everything on the screen is visible in 16 colors too, and nothing is shown by color alone.
 - The best score counts only nights that were played to the end, and lasts until the program quits.

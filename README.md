@@ -20,31 +20,32 @@ It needs a terminal of at least 80 by 24, with UTF-8. It saves nothing.
 
 To begin, press Space, hold ↑, and press `a` when the bottom of the screen says "Now!". The coach calls your first three switches, and the rest are up to you.
 
-The needle rises while supply is above demand, and falls while it's below. Let it climb, and then spend that on a district's surge. If it gets to TRIP, you lose the district that you connected last. If it gets to BLOW, your busiest generator loses half its output. Each lit home earns a point a minute, and 5,000,000 earns the top rank.
+The needle drifts toward BLOW with a surplus and toward TRIP with a shortage, the farther the larger that is, and back to the middle as they even out. Let it climb, and then spend that on a district's surge. If it gets to TRIP, you lose the district that you connected last. If it gets to BLOW, your busiest generator loses half its output. Each lit home earns a point a minute, and 5,000,000 earns the top rank.
 
 ## What's proved
-These hold for every sequence of commands and ticks. No command, tick or restart can panic or overflow a number, and every command and tick finishes.
+These hold for every sequence of commands and ticks. No command, tick or restart can panic or overflow a number, and every command and tick finishes. Drawing the board can't panic either.
 
 - **Power.** Every lit district has a chain of lit districts and lines back to the Old Mill, which is always running.
 - **Switches.** A switch closes if power has reached it and it isn't resetting after a trip, and not otherwise. Opening one darkens only that district and those left with no path. No other command darkens anything.
 - **Trips.** When a tick leaves the needle at the bottom, the district that was connected last trips, along with any that had no other path. No other tick darkens anything. That one switch then waits 30 minutes, and nothing else gives a switch a wait.
 - **The score.** Each tick adds one point for each home that's lit at its end, and no home is counted twice. No command changes the score. The best score is the highest of the nights that were played to the end.
-- **Generators.** Apart from the mill, one is warming up or running only while its district is lit, and it can always be started then. One that power still reaches isn't disturbed by an opening or a trip.
+- **Generators.** Apart from the mill, one is warming up or running only while its district is lit, and it can always be started then. A throttle command moves the selected generator's throttle by 5%, or as far as it goes, and no other. One that power still reaches isn't disturbed by an opening or a trip.
 - **Ramp rates.** A generator's output never rises by more than its rate in a tick, or passes its capacity. No command adds to it.
-- **Surges.** A dark district's surge grows with every tick, and a lit one's never does. No command changes a surge.
-- **The needle.** Each tick swings it by the generators' output, less the demand. That's each lit district's usual load and its whole surge, and the draw of any generator that's warming up. More demand never swings it higher. An imbalance of over 15% of the running capacity always moves it toward that end.
+- **Surges.** A dark district's surge grows with every tick, and is then over 1 kW a home. A lit one's fades by 5% a tick, rounded down to a whole watt for each home. No command changes a surge.
+- **The needle.** Each tick swings it by the generators' output, less the demand. That's each lit district's usual load and its whole surge, and the draw of any generator that's warming up. More demand never swings it higher. An imbalance of over 15% of the running capacity always moves it toward that end. One of up to 13% never takes it to an end, and one of up to 8% never takes it out of the safe band.
+- **Warnings.** The coach's line is a warning exactly while the needle is outside the safe band, and the needle's cell on the dial is in the zone that it's in. The forecast that the coach and the arrows use is the next tick's swing, unless you act first.
 - **The valve.** One blows exactly when the needle swings to the top. The generator that's giving the most loses half its output, and the needle returns to the middle.
 - **Pauses.** Nothing in the night changes while the clock is stopped, unless you start again.
 
-The proofs begin at a command or a tick, and end at the state of the game. They take as given the tables of districts, lines and generators, and the sum that turns a surge into kilowatts. They assume that memory doesn't run out.
+The proofs begin at a command or a tick, and apart from the warnings they end at the state of the game. They take as given the tables of districts, lines and generators, and the sum that turns a surge into kilowatts. They assume that memory doesn't run out.
 
 ## What's only tested
-- The map's lines, each generator's ratings, and the size of a surge and how fast it fades.
-- Exactly how far the needle moves in a minute, and how far a key or a blown valve moves a throttle.
-- That each key reaches the right switch or generator, and that a tick comes every 300 ms.
+- The map's lines, each generator's ratings, and how fast a surge grows.
+- Exactly how far the needle moves in a minute, and how far a blown valve moves a throttle.
+- That each key reaches the right switch or generator, and that a tick comes with every 300 ms of play, whatever the pauses.
 - The balance of the game. A simulated player who reacts once a second lights the whole city with no trips, and 30 who mash keys all do worse.
-- The screen, the coach and the morning report. The code that draws them checks its numbers at run time, and isn't proved not to panic. test/run.stet types into the built program.
-- The colors. In 16, 256 and true colors, nothing comes out in the color of its background, under any sky. How well two different colors contrast isn't tested.
+- What the screen, the coach and the morning report say. The code that centers the board, reads the keys and runs the timer isn't proved not to panic, since it goes through the terminal library. test/run.stet types into the built program.
+- The colors. In xterm's 16 and 256 colors and in true color, under any sky, words have a contrast of at least 4.5 to 1, and the dim scenery 1.2 to 1. In eight random nights, no part of the board changes in color alone.
 
 ## The code
-The rules are in src/night.stet, which builds on city, hours, grid, generator, load and needle, and knows nothing of the screen. src/app.stet adds pausing and messages, and src/view.stet has the layout and the keys.
+The rules are in src/night.stet, which builds on city, hours, grid, generator, load and needle, and knows nothing of the screen. src/app.stet adds pausing, the stopwatch and messages, and src/view.stet has the layout and the keys.

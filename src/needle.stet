@@ -1,4 +1,5 @@
-// The needle, which rises when supply is above demand, and falls when it's below.
+// The needle, which settles above the middle when supply is above demand, and below when it's
+// short.
 //
 // It lags behind the balance, as the speed of a heavy flywheel would. That's what lets a player
 // bank a surplus, and spend it on a surge.
