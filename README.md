@@ -29,11 +29,11 @@ These hold for every sequence of commands and ticks. No command, tick or restart
 - **Switches.** A switch closes if power has reached it and it isn't resetting after a trip, and not otherwise. Opening one darkens only that district and those left with no path. No other command darkens anything.
 - **Trips.** When a tick leaves the needle at the bottom, the district that was connected last trips, along with any that had no other path. No other tick darkens anything. That one switch then waits 30 minutes, and nothing else gives a switch a wait.
 - **The score.** Each tick adds one point for each home that's lit at its end, and no home is counted twice. No command changes the score. The best score is the highest of the nights that were played to the end.
-- **Generators.** Apart from the mill, one is warming up or running only while its district is lit, and it can always be started then. A throttle command moves the selected generator's throttle by 5%, or as far as it goes, and no other. One that power still reaches isn't disturbed by an opening or a trip.
-- **Ramp rates.** A generator's output never rises by more than its rate in a tick, or passes its capacity. No command adds to it.
+- **Generators.** Apart from the mill, one is warming up or running only while its district is lit, and it can always be started then. One that power still reaches isn't disturbed by an opening or a trip.
+- **Ramp rates.** A generator's output never rises by more than its rate in a tick, or passes its capacity. No command adds to it. A throttle command moves the selected generator's throttle by 5%, or as far as it goes, and no other.
 - **Surges.** A dark district's surge grows with every tick, and is then over 1 kW a home. A lit one's fades by 5% a tick, rounded down to a whole watt for each home. No command changes a surge.
 - **The needle.** Each tick swings it by the generators' output, less the demand. That's each lit district's usual load and its whole surge, and the draw of any generator that's warming up. More demand never swings it higher. An imbalance of over 15% of the running capacity always moves it toward that end. One of up to 13% never takes it to an end, and one of up to 8% never takes it out of the safe band.
-- **Warnings.** The coach's line is a warning exactly while the needle is outside the safe band, and the needle's cell on the dial is in the zone that it's in. The forecast that the coach and the arrows use is the next tick's swing, unless you act first.
+- **Warnings.** The coach's line is a warning exactly while the needle is outside the safe band, and the needle's cell on the dial is in the zone that it's in. The forecast that the coach and the arrows use is the next tick's swing, unless you act first. The warning's words, and putting all this on the screen, are only tested.
 - **The valve.** One blows exactly when the needle swings to the top. The generator that's giving the most loses half its output, and the needle returns to the middle.
 - **Pauses.** Nothing in the night changes while the clock is stopped, unless you start again.
 
