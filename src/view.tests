@@ -1,5 +1,4 @@
 // A Session runs the view with no terminal.
-import arrays
 import colors { ColorSupport }
 import random
 
@@ -295,7 +294,7 @@ fn Player.runs(edit self, palette: ColorSupport) -> List<tui.Run> {
 }
 
 // A color as xterm shows it. The terminal's usual colors could be anything.
-fn channels_of(color: tui.Color) -> [Int; 3]? {
+fn channels_of(color: tui.Color) -> List<Int>? {
   match color {
     :usual => none
     :black => [0, 0, 0]
@@ -309,16 +308,16 @@ fn channels_of(color: tui.Color) -> [Int; 3]? {
     :numbered(0..=7) => panic("the first eight colors come by name")
     :numbered(8) => [127, 127, 127]
     :numbered(12) => [92, 92, 255]
-    :numbered(n) if n < 16 => arrays.map([1, 2, 4], bit => Int(n) / bit % 2 * 255)
+    :numbered(n) if n < 16 => [1, 2, 4].map(bit => Int(n) / bit % 2 * 255)
     :numbered(n) if n < 232 =>
-      arrays.map([36, 6, 1], step => [0, 95, 135, 175, 215, 255][(Int(n) - 16) / step % 6])
-    :numbered(n) => [8 + 10 * (Int(n) - 232); 3]
+      [36, 6, 1].map(step => [0, 95, 135, 175, 215, 255][(Int(n) - 16) / step % 6])
+    :numbered(n) => List.filled(3, 8 + 10 * (Int(n) - 232))
     :rgb(red, green, blue) => [Int(red), Int(green), Int(blue)]
   }
 }
 
 fn luminance_of(color: tui.Color) -> F64? {
-  light = arrays.map(try channels_of(color), level => colors.srgb_to_linear(F64(level) / 255.0))
+  light = (try channels_of(color)).map(level => colors.srgb_to_linear(F64(level) / 255.0))
   0.2126 * light[0] + 0.7152 * light[1] + 0.0722 * light[2]
 }
 
