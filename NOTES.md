@@ -1,10 +1,6 @@
 # Notes
 
 ## Open questions
-- **Can part of the city run as an island?** The spec has one needle, so there is one grid. The Old Mill never stops, and any other generator stops if it loses its path to the mill. So opening Alder Quay darkens everything, even a district beside a running Gasworks. The alternative is a needle for each island.
-- **Does a generator that gives nothing count as running?** Yes. The idle mill lights whatever is switched on until the needle trips it, one district a minute, so closing switches with no throttle at all can earn over 700,000 points. The alternative is to trip at once when there's no supply.
-- **Can a switch be closed ahead of the power?** No. It's refused until a line brings power to it, and it opens by itself when the power goes. So a district is lit exactly while its switch is closed.
-- **What if the needle rises too far?** The spec only says what a fall does. Here the generator that's giving the most loses half its output, so that a full throttle isn't free.
 - **Should the coach teach shedding load?** It doesn't. For a low needle it says "Throttle up" even when every throttle is at 100%. The alternative is to suggest opening the newest switch, which saves its 30-minute wait.
 
 ## Rules that must always hold
@@ -17,6 +13,9 @@
 7. With good timing I can light the whole city by morning, and mashing keys does worse.
 
 ## Other rules
+- There's one grid, with one needle and no islands. The Old Mill never stops, and any other generator stops if it loses its path to the mill. So opening Alder Quay darkens everything, even a district beside a running Gasworks.
+- A generator that gives 0 kW counts as running. The idle mill lights whatever is switched on until the needle trips it.
+- A switch can't be closed ahead of the power. It's refused until a line brings power to it, and it opens by itself when the power goes. So a district is lit exactly while its switch is closed.
 - A tick is one minute of the night, and 300 ms of real time. The city and its demand are the same every night.
 - A home draws 1 kW. From 04:00 that climbs steadily, to 1.3 kW at 06:00.
 - A surge starts at 1 kW a home, and grows by 4 W for each dark minute. It fades by 5% for each lit minute. A district that goes dark again keeps what was left, or 1 kW a home if that's more.
@@ -24,7 +23,7 @@
 - The more generators are running, the less a given imbalance moves the needle.
 - One district trips in each minute that the needle is at the bottom. It earns nothing for that minute, and its switch can't be closed for the next 30. A switch that the player opened, or that only lost its feed, has no wait.
 - A district that's opened and closed again between two ticks becomes the newest, with no new surge.
-- A blown valve also pulls that generator's throttle back, and returns the needle to the middle.
+- A needle at the top blows a valve. The generator that's giving the most loses half its output, its throttle is pulled back, and the needle returns to the middle.
 - A generator slows down twice as fast as it speeds up. A new one draws power while it warms up, and its throttle can be set meanwhile. If it's cut off, it has to warm up again, and the throttle keys go back to the mill.
 - No switch or throttle can be moved during a pause, and the minute goes on from where it stopped. A window that's too small pauses the game.
 - A message stays for 20 minutes or until the next one, even if it has stopped being true. Of two in one minute only one is shown, and a trip or a valve comes before a generator that's ready.
