@@ -433,3 +433,47 @@ test "whatever is typed, the screen shows the score, the needle and the news" (
     if player.app.news is some(latest) { expect screen.contains(latest.text) }
   }
 }
+
+const full = up.repeat(20)
+
+// Some keys, and the time on the clock when they're pressed.
+type Move = (Text, Text)
+
+fn Player.wait_until(edit self, time: Str) {
+  while time_of_day(@app.night.minute) != time {
+    if @app.phase is not :playing { panic("the clock stopped before {time}") }
+    @app.tick()
+  }
+}
+
+fn after_moves(moves: [Move]) -> Player {
+  var player = after_keys(" ")
+  for (time, keys) in moves {
+    player.wait_until(time)
+    player.press(keys)
+  }
+
+  player
+}
+
+const overloaded: List<Move> = [("20:00", full), ("20:20", "a"), ("20:25", "e")]
+
+const gasworks_started: List<Move> = [
+  ("20:00", full),
+  ("20:20", "a"),
+  ("20:45", "e"),
+  ("21:10", "d2"),
+]
+
+fn score_after(moves: [Move]) -> Int {
+  var player = after_moves(moves)
+  player.wait_until("06:00")
+  player.app.night.score
+}
+
+test "the same keys at the same minutes always give the same score" {
+  refused_and_opened: List<Move> = [("21:30", "{full}k4"), ("21:38", "b"), ("22:00", "c3BBbf")]
+  expect score_after(overloaded) == 236_050
+  expect score_after(gasworks_started) == 746_750
+  expect score_after(gasworks_started + refused_and_opened) == 1_029_350
+}
