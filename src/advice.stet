@@ -16,27 +16,47 @@ const lowest_cue = 200
 // By now the worst of a surge is over.
 const minutes_to_look_ahead = 30
 
+// What to say about a needle that's outside the safe band.
+type Warning =
+  // The needle is low.
+  | recovering
+  | throttle_up(newest: District)
+  // The needle is high.
+  | settling
+  | throttle_down
+
 pub fn for_player(night: Night) -> News {
   // No other advice takes the place of a warning, and there's no warning without cause.
   claim (result.tone is :warning) == (zone_of(night.needle) is not :safe)
 
-  if alarm(night) is some(text) { return News { text, tone: :warning } }
+  if warning_for(night) is some(warning) {
+    return News { text: wording_of(warning, night), tone: :warning }
+  }
+
   if opening(night) is some(text) { return News { text, tone: :good } }
   News { text: general_advice(night), tone: :calm }
 }
 
-// The needle is outside the safe band.
-fn alarm(night: Night) -> Text? {
+fn warning_for(night: Night) -> Warning? {
   match zone_of(night.needle) {
     :safe => none
-    :low if night.next_needle() > night.needle => "The needle is coming back. Let it recover."
+    :low if night.next_needle() > night.needle => :recovering
     :low => {
       newest = night.grid.lit.last() else panic("the needle stayed low, though nothing drew power")
-      "Too little power! Throttle up, or {newest.title} will trip."
+      :throttle_up(newest)
     }
-    :high if night.next_needle() < night.needle => "The needle is still high, but it's coming back."
-    :high if ready_districts(night).is_empty() => "Too much power! Throttle down."
-    :high => "Too much power! Close a switch, or throttle down."
+    :high if night.next_needle() < night.needle => :settling
+    :high => :throttle_down
+  }
+}
+
+fn wording_of(warning: Warning, night: Night) -> Text {
+  match warning {
+    :recovering => "The needle is coming back. Let it recover."
+    :throttle_up(newest) => "Too little power! Throttle up, or {newest.title} will trip."
+    :settling => "The needle is still high, but it's coming back."
+    :throttle_down if ready_districts(night).is_empty() => "Too much power! Throttle down."
+    :throttle_down => "Too much power! Close a switch, or throttle down."
   }
 }
 
