@@ -477,3 +477,55 @@ test "the same keys at the same minutes always give the same score" {
   expect score_after(gasworks_started) == 746_750
   expect score_after(gasworks_started + refused_and_opened) == 1_029_350
 }
+
+// Rendering just the board is quicker than going through a session.
+fn row_of(app: App, row: Int) -> Text {
+  var board = Frame.new((80, 24))
+  draw_board(edit board, app)
+  board.text().lines()[row].trim()
+}
+
+fn Player.coach(self) -> Text { row_of(@app, 22) }
+
+// The coach says this in each minute from `first` to `last`.
+fn Player.expect_coach(edit self, first: Str, last: Str, line: Str) {
+  @wait_until(first)
+  expect @coach() == line
+  while time_of_day(@app.night.minute) != last {
+    @app.tick()
+    expect @coach() == line
+  }
+}
+
+test "with no power to spare and a trip coming, the coach says which switch to open" {
+  var player = after_moves(overloaded)
+  shed = "No power to spare! Press Shift+E to open Eelmarket before it trips."
+  player.expect_coach("20:30", "20:34", shed)
+  player.wait_until("20:35")
+  expect player.screen().contains("Eelmarket tripped!")
+}
+
+test "the coach points past a generator whose throttle is shut, to one that can be throttled down" {
+  var player = after_moves(gasworks_started)
+  player.expect_coach("21:41", "21:41", "Too much power! Press 1, then ↓.")
+}
+
+test "the coach points past a generator that's warming up, to one that can be throttled up" {
+  var player = after_moves([
+    ("20:00", full),
+    ("20:20", "a"),
+    ("20:45", "e"),
+    ("21:00", down.repeat(6)),
+    ("21:05", "d2"),
+  ])
+  player.wait_until("21:16")
+  expect player.coach() == "Too little power! Press 1, then ↑, or Dyers Row will trip."
+  player.press("1")
+  expect player.coach() == "Too little power! Throttle up, or Dyers Row will trip."
+}
+
+test "with every throttle shut, the coach says that the generators are slowing down" {
+  var player = after_moves([("20:00", full), ("20:20", down.repeat(20))])
+  player.expect_coach("20:20", "20:23", "Too much power! The generators are slowing down.")
+  player.expect_coach("20:24", "20:24", "The needle is still high, but it's coming back.")
+}
