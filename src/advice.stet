@@ -1,5 +1,6 @@
 // The line of coaching under the desk, which says what most needs doing.
-import ./city { District }
+import ./city { District, Plant }
+import ./generator { Nudge }
 import ./hours { night_minutes }
 import ./load { morning_rush }
 import ./needle { zone_of }
@@ -25,11 +26,12 @@ type Warning =
   | settling
   | throttle_down
 
-pub fn for_player(night: Night) -> News {
+// `selected` is the generator that has the throttle keys.
+pub fn for_player(night: Night, selected: Plant) -> News {
   // No other advice takes the place of a warning, and there's no warning without cause.
   claim (result.tone is :warning) == (zone_of(night.needle) is not :safe)
 
-  if warning_for(night) is some(warning) {
+  if warning_for(night, selected) is some(warning) {
     return News { text: wording_of(warning, night), tone: :warning }
   }
 
@@ -37,7 +39,16 @@ pub fn for_player(night: Night) -> News {
   News { text: general_advice(night), tone: :calm }
 }
 
-fn warning_for(night: Night) -> Warning? {
+fn warning_for(night: Night, selected: Plant) -> Warning? {
+  // Doing as a warning says moves a running generator's throttle, and the way that it says.
+  claim if result is some(warning) {
+    match warning {
+      :throttle_up(_) => throttle_change(night, selected, :up) > 0
+      :throttle_down => throttle_change(night, selected, :down) < 0
+      :recovering | :settling => true
+    }
+  }
+
   match zone_of(night.needle) {
     :safe => none
     :low if night.next_needle() > night.needle => :recovering
@@ -48,6 +59,14 @@ fn warning_for(night: Night) -> Warning? {
     :high if night.next_needle() < night.needle => :settling
     :high => :throttle_down
   }
+}
+
+// What one press of an arrow would do to a generator's throttle, if that generator is running.
+fn throttle_change(night: Night, plant: Plant, nudge: Nudge) -> Int {
+  if night.generator(plant).state is not :running { return 0 }
+  var next = copy night
+  next.nudge_throttle(plant, nudge)
+  next.generator(plant).throttle - night.generator(plant).throttle
 }
 
 fn wording_of(warning: Warning, night: Night) -> Text {

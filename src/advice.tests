@@ -13,14 +13,14 @@ fn night_with(districts: [District]) -> Night {
 }
 
 test "a new player is told to throttle up first" {
-  expect for_player(Night.new()).text == "Hold ↑ to throttle up the Old Mill."
+  expect for_player(Night.new(), :old_mill).text == "Hold ↑ to throttle up the Old Mill."
 }
 
 test "a player who obeys each cue, even two seconds late, lights three districts without a trip" {
   delay = each(0..=7)
   var night = night_at_full_throttle(), events = List<Event>()
   while night.grid.lit.size < 3 {
-    advice = for_player(night).text
+    advice = for_player(night, :old_mill).text
     cued = District.all.first_where(each => advice.starts_with("Now! Press {each.key}"))
     if cued is some(district) {
       expect night.needle >= 200
@@ -32,20 +32,21 @@ test "a player who obeys each cue, even two seconds late, lights three districts
   }
 
   for _ in 0..20 { events.append(night.tick()) }
-  expect events.is_empty() and not for_player(night).text.starts_with("Now!")
+  expect events.is_empty() and not for_player(night, :old_mill).text.starts_with("Now!")
 }
 
 test "a low needle names the district that's next to trip" {
   var night = night_with([:alder_quay, :eelmarket])
   for _ in 0..2 { _ = night.tick() }
-  expect for_player(night).text == "Too little power! Throttle up, or Eelmarket will trip."
+  expect for_player(night, :old_mill).text
+    == "Too little power! Throttle up, or Eelmarket will trip."
 }
 
 test "a low needle that's recovering is no time to close a switch" {
   var night = night_with([:alder_quay])
   for _ in 0..10 { _ = night.tick() }
   for _ in 0..5 { night.nudge_throttle(:old_mill, :up) }
-  expect for_player(night).text == "The needle is coming back. Let it recover."
+  expect for_player(night, :old_mill).text == "The needle is coming back. Let it recover."
 }
 
 test "a needle that a slowing generator is about to drop isn't said to be coming back" {
@@ -53,7 +54,7 @@ test "a needle that a slowing generator is about to drop isn't said to be coming
   for _ in 0..3 { night.nudge_throttle(:old_mill, :up) }
   for _ in 0..13 { expect night.tick().is_empty() }
   for _ in 0..3 { night.nudge_throttle(:old_mill, :down) }
-  (advice, before) = (for_player(night).text, night.needle)
+  (advice, before) = (for_player(night, :old_mill).text, night.needle)
   _ = night.tick()
   expect night.needle < before
   expect advice == "Too little power! Throttle up, or Alder Quay will trip."
@@ -62,7 +63,7 @@ test "a needle that a slowing generator is about to drop isn't said to be coming
 test "a high needle is warned of before the valve blows" {
   var night = night_at_full_throttle()
   for _ in 0..20 { expect night.tick().is_empty() }
-  expect for_player(night).text == "Too much power! Close a switch, or throttle down."
+  expect for_player(night, :old_mill).text == "Too much power! Close a switch, or throttle down."
 }
 
 test "a high needle that has only just turned is no time to throttle up" {
@@ -74,10 +75,10 @@ test "a high needle that has only just turned is no time to throttle up" {
   night.nudge_throttle(:old_mill, :down)
   for _ in 0..2 { _ = night.tick() }
   expect night.needle > 900 and night.supply() > night.demand()
-  expect for_player(night).text == "The needle is still high, but it's coming back."
+  expect for_player(night, :old_mill).text == "The needle is still high, but it's coming back."
 }
 
 test "a generator that power has reached is pointed out" {
   night = night_with([:alder_quay, :bellfoot, :cockle_bay])
-  expect for_player(night).text == "Power has reached Tide Race. Press 3 to start it."
+  expect for_player(night, :old_mill).text == "Power has reached Tide Race. Press 3 to start it."
 }

@@ -114,7 +114,7 @@ test "each minute of a night that's won can be drawn, and the player is kept inf
     events = night.tick()
     log.record(night, events)
     told.extend(events.map(event => news.of_event(event).text))
-    told.add(advice.for_player(night).text)
+    told.add(advice.for_player(night, :big_bess).text)
 
     frame = Frame.new((80, 24))
     report.draw_timeline(edit frame, 1, log)

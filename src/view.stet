@@ -117,7 +117,7 @@ fn draw_board(edit board: Frame, app: App) {
     }
     :playing => {
       draw_desk(edit board, app)
-      put_news(edit board, 22, advice.for_player(app.night))
+      put_news(edit board, 22, advice.for_player(app.night, app.selected))
     }
     :paused => {
       draw_desk(edit board, app)

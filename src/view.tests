@@ -529,3 +529,49 @@ test "with every throttle shut, the coach says that the generators are slowing d
   player.expect_coach("20:20", "20:23", "Too much power! The generators are slowing down.")
   player.expect_coach("20:24", "20:24", "The needle is still high, but it's coming back.")
 }
+
+// A minute's keys from an erratic player, who knows just enough to get several generators running.
+fn erratic_commands(night: Night, edit rng: random.Rng) -> List<app.Command> {
+  var commands = List<app.Command>()
+  if rng.below(5) == 0 { commands.push(:select(Plant.all[rng.below(4)])) }
+  if rng.below(60) == 0 { commands.push(:open(District.all[rng.below(11)])) }
+  if rng.below(if night.needle > 400 { 2 } else { 12 }) == 0 {
+    commands.push(:close(District.all[rng.below(11)]))
+  }
+
+  if rng.below(5) == 0 {
+    is_down = rng.below(if night.needle > 600 { 2 } else { 8 }) == 0
+    commands.grow_by(rng.below(25), :throttle(if is_down { :down } else { :up }))
+  }
+
+  commands
+}
+
+fn running_throttles(night: Night) -> Int {
+  night.generators.sum(each => if each.state is :running { each.throttle } else { 0 })
+}
+
+test "doing as a warning says moves a running generator's throttle that way" (seed: u16) {
+  var app = App.new(), rng = random.new(seed)
+  app.resume()
+  while not app.night.is_over() {
+    for command in erratic_commands(app.night, edit rng) { app.obey(command) }
+    if app.night.needle.abs() >= 600 {
+      line = row_of(app, 22).lower_ascii()
+      var obedient = copy app
+      for plant in Plant.all {
+        if line.contains("press {plant.key}") { obedient.obey(:select(plant)) }
+      }
+
+      if line.contains("throttle up") or line.contains("↑") {
+        obedient.obey(:throttle(:up))
+        expect running_throttles(obedient.night) > running_throttles(app.night)
+      } else if line.contains("throttle down") or line.contains("↓") {
+        obedient.obey(:throttle(:down))
+        expect running_throttles(obedient.night) < running_throttles(app.night)
+      }
+    }
+
+    app.tick()
+  }
+}
