@@ -1,7 +1,7 @@
 # Notes
 
 ## Open questions
-- **Should the coach teach shedding load?** It doesn't. For a low needle it says "Throttle up" even when every throttle is at 100%. The alternative is to suggest opening the newest switch, which saves its 30-minute wait.
+None.
 
 ## Rules that must always hold
 1. A district is lit only while closed lines connect it to a running generator.
@@ -11,6 +11,8 @@
 5. The longer I leave a district dark, the bigger its surge. Only a minute of light shrinks it, so flicking its switch between two ticks doesn't.
 6. A generator never speeds up faster than its own slow rate, whatever I press.
 7. With good timing I can light the whole city by morning, and mashing keys does worse.
+8. When a warning asks for more or less throttle, doing as it says really moves a running generator's throttle that way.
+9. When the coach says that it will hold, and I press nothing, no district trips in the next 30 minutes.
 
 ## Other rules
 - There's one grid, with one needle and no islands. The Old Mill never stops, and any other generator stops if it loses its path to the mill. So opening Alder Quay darkens everything, even a district beside a running Gasworks.
@@ -20,6 +22,8 @@
 - A home draws 1 kW. From 04:00 that climbs steadily, to 1.3 kW at 06:00.
 - A surge starts at 1 kW a home, and grows by 4 W for each dark minute. It fades by 5% for each lit minute. A district that goes dark again keeps what was left, or 1 kW a home if that's more.
 - The safe band is the middle 60% of the dial. Outside it the player is warned, and on the low side the windows flicker, but nothing trips until the needle gets to an end.
+- When the needle is outside the safe band and isn't coming back, the coach asks for the selected generator's throttle, if it's running and can move the right way. Otherwise it names the lowest-numbered generator that fits. One that's warming up isn't running.
+- With a low needle and no throttle to raise, the coach says to open the newest district if, with no key pressed, one would trip within 30 minutes and by dawn. Otherwise it says that it will hold. With a high needle and no throttle to lower, it says that the generators are slowing down.
 - The more generators are running, the less a given imbalance moves the needle.
 - One district trips in each minute that the needle is at the bottom. It earns nothing for that minute, and its switch can't be closed for the next 30. A switch that the player opened, or that only lost its feed, has no wait.
 - A district that's opened and closed again between two ticks becomes the newest, with no new surge.

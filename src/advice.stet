@@ -1,6 +1,6 @@
 // The line of coaching under the desk, which says what most needs doing.
 import ./city { District, Plant }
-import ./generator { Nudge }
+import ./generator { Generator, Nudge }
 import ./hours { night_minutes }
 import ./load { morning_rush }
 import ./needle { zone_of }
@@ -22,9 +22,14 @@ type Warning =
   // The needle is low.
   | recovering
   | throttle_up(newest: District)
+  | select_to_throttle_up(Plant, newest: District)
+  | shed(newest: District)
+  | holding
   // The needle is high.
   | settling
   | throttle_down
+  | select_to_throttle_down(Plant)
+  | slowing
 
 // `selected` is the generator that has the throttle keys.
 pub fn for_player(night: Night, selected: Plant) -> News {
@@ -44,8 +49,10 @@ fn warning_for(night: Night, selected: Plant) -> Warning? {
   claim if result is some(warning) {
     match warning {
       :throttle_up(_) => throttle_change(night, selected, :up) > 0
+      :select_to_throttle_up(plant, _) => throttle_change(night, plant, :up) > 0
       :throttle_down => throttle_change(night, selected, :down) < 0
-      :recovering | :settling => true
+      :select_to_throttle_down(plant) => throttle_change(night, plant, :down) < 0
+      :recovering | :shed(_) | :holding | :settling | :slowing => true
     }
   }
 
@@ -54,11 +61,30 @@ fn warning_for(night: Night, selected: Plant) -> Warning? {
     :low if night.next_needle() > night.needle => :recovering
     :low => {
       newest = night.grid.lit.last() else panic("the needle stayed low, though nothing drew power")
-      :throttle_up(newest)
+      match plant_to_throttle(night, selected, :up) {
+        some(plant) if plant == selected => :throttle_up(newest)
+        some(plant) => :select_to_throttle_up(plant, newest)
+        none => if is_trip_coming(night) { :shed(newest) } else { :holding }
+      }
     }
     :high if night.next_needle() < night.needle => :settling
-    :high => :throttle_down
+    :high => match plant_to_throttle(night, selected, :down) {
+      some(plant) if plant == selected => :throttle_down
+      some(plant) => :select_to_throttle_down(plant)
+      none => :slowing
+    }
   }
+}
+
+// The selected generator if it will do, and otherwise the first that will.
+fn plant_to_throttle(night: Night, selected: Plant, nudge: Nudge) -> Plant? {
+  if can_throttle(night.generator(selected), nudge) { return selected }
+  night.generators.first_where(each => can_throttle(each, nudge))?.plant
+}
+
+// The throttle of a generator that's warming up moves too, but does nothing for the needle.
+fn can_throttle(generator: Generator, nudge: Nudge) -> Bool {
+  generator.state is :running and generator.throttle != if nudge is :up { 100 } else { 0 }
 }
 
 // What one press of an arrow would do to a generator's throttle, if that generator is running.
@@ -73,9 +99,18 @@ fn wording_of(warning: Warning, night: Night) -> Text {
   match warning {
     :recovering => "The needle is coming back. Let it recover."
     :throttle_up(newest) => "Too little power! Throttle up, or {newest.title} will trip."
+    :select_to_throttle_up(plant, newest) =>
+      "Too little power! Press {plant.key}, then ↑, or {newest.title} will trip."
+    :shed(newest) => {
+      capital = newest.key.upper_ascii()
+      "No power to spare! Press Shift+{capital} to open {newest.title} before it trips."
+    }
+    :holding => "No power to spare, but it will hold. Close nothing yet."
     :settling => "The needle is still high, but it's coming back."
     :throttle_down if ready_districts(night).is_empty() => "Too much power! Throttle down."
     :throttle_down => "Too much power! Close a switch, or throttle down."
+    :select_to_throttle_down(plant) => "Too much power! Press {plant.key}, then ↓."
+    :slowing => "Too much power! The generators are slowing down."
   }
 }
 
@@ -116,14 +151,19 @@ fn ready_districts(night: Night) -> List<District> {
   })
 }
 
-// Plays ahead on a copy, with the throttles left as they are.
 fn would_hold(night: Night, district: District) -> Bool {
   var future = copy night
   future.close_switch(district) catch _ { return false }
+  not is_trip_coming(future)
+}
+
+// Plays ahead on a copy, with no key pressed.
+fn is_trip_coming(night: Night) -> Bool {
+  var future = copy night
   for _ in 0..minutes_to_look_ahead {
     if future.is_over() { break }
-    if future.tick().any(event => event is :tripped(_, _)) { return false }
+    if future.tick().any(event => event is :tripped(_, _)) { return true }
   }
 
-  true
+  false
 }

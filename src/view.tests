@@ -505,6 +505,22 @@ test "with no power to spare and a trip coming, the coach says which switch to o
   expect player.screen().contains("Eelmarket tripped!")
 }
 
+test "opening the switch that the coach names saves the trip" {
+  var player = after_moves(overloaded + [("20:30", "E")])
+  expect player.coach() == "The needle is coming back. Let it recover."
+  player.wait_until("20:44")
+  expect player.app.night.grid.lit == [:alder_quay]
+  expect District.all.all(district => player.app.night.minutes_to_reset(district) == 0)
+}
+
+test "a dip that will recover by itself is no reason to open a switch" {
+  var player = after_moves([("20:00", full), ("20:20", "a"), ("20:30", "e")])
+  player.expect_coach("20:36", "20:41", "No power to spare, but it will hold. Close nothing yet.")
+  player.expect_coach("20:42", "20:42", "The needle is coming back. Let it recover.")
+  player.wait_until("21:00")
+  expect player.app.night.grid.lit == [:alder_quay, :eelmarket]
+}
+
 test "the coach points past a generator whose throttle is shut, to one that can be throttled down" {
   var player = after_moves(gasworks_started)
   player.expect_coach("21:41", "21:41", "Too much power! Press 1, then ↓.")
