@@ -5,7 +5,7 @@ import ./hours { night_minutes }
 import ./load { morning_rush }
 import ./needle { zone_of }
 import ./news { News, time_of_day }
-import ./night { Night }
+import ./night { Night, after_one_tick }
 
 // The moment to close a switch is given away only while fewer districts than this are lit. After
 // that, judging it is the game.
@@ -56,6 +56,21 @@ fn warning_for(night: Night, selected: Plant) -> Warning? {
     }
   }
 
+  // "It will hold" is a promise, and a switch is only given up to save a trip.
+  claim if result is some(:holding) { stays_lit(night, 30) }
+  claim if result is some(:shed(newest)) {
+    not stays_lit(night, 30) and night.grid.lit.last() == newest
+  }
+
+  // It doesn't give up on the throttles while one of them would help.
+  claim every plant: Plant {
+    if result is some(:shed(_) | :holding) { throttle_change(night, plant, :up) == 0 }
+  }
+
+  claim every plant: Plant {
+    if result is some(:slowing) { throttle_change(night, plant, :down) == 0 }
+  }
+
   match zone_of(night.needle) {
     :safe => none
     :low if night.next_needle() > night.needle => :recovering
@@ -93,6 +108,13 @@ fn throttle_change(night: Night, plant: Plant, nudge: Nudge) -> Int {
   var next = copy night
   next.nudge_throttle(plant, nudge)
   next.generator(plant).throttle - night.generator(plant).throttle
+}
+
+// With no key pressed, no district goes dark in the next `minutes`, or by dawn if that's sooner.
+spec fn stays_lit(night: Night, minutes: Int) -> Bool {
+  if minutes <= 0 or night.is_over() { return true }
+  next = after_one_tick(night)
+  next.grid.lit == night.grid.lit and stays_lit(next, minutes - 1)
 }
 
 fn wording_of(warning: Warning, night: Night) -> Text {
@@ -159,8 +181,13 @@ fn would_hold(night: Night, district: District) -> Bool {
 
 // Plays ahead on a copy, with no key pressed.
 fn is_trip_coming(night: Night) -> Bool {
+  claim result == not stays_lit(night, minutes_to_look_ahead)
+
   var future = copy night
-  for _ in 0..minutes_to_look_ahead {
+  for minute in 0..minutes_to_look_ahead {
+    invariant stays_lit(night, minutes_to_look_ahead)
+      == stays_lit(future, minutes_to_look_ahead - minute)
+
     if future.is_over() { break }
     if future.tick().any(event => event is :tripped(_, _)) { return true }
   }

@@ -60,6 +60,28 @@ test "a needle that a slowing generator is about to drop isn't said to be coming
   expect advice == "Too little power! Throttle up, or Alder Quay will trip."
 }
 
+// This late, 20 minutes of full throttle are too few for the surge, so the needle falls.
+fn night_overloaded_at(minute: Int) -> Night {
+  var night = Night.new()
+  for _ in 0..minute - 20 { _ = night.tick() }
+  for _ in 0..20 { night.nudge_throttle(:old_mill, :up) }
+  for _ in 0..20 { _ = night.tick() }
+  night.close_switch(:alder_quay)
+  while night.needle > -600 { _ = night.tick() }
+  night
+}
+
+test "a trip in the night's last minute is worth opening a switch for, but not one after dawn" {
+  var night = night_overloaded_at(591)
+  expect for_player(night, :old_mill).text
+    == "No power to spare! Press Shift+A to open Alder Quay before it trips."
+  while night.minute < 599 { expect night.tick().is_empty() }
+  expect night.tick() == [:tripped(:alder_quay, 0)]
+
+  expect for_player(night_overloaded_at(592), :old_mill).text
+    == "No power to spare, but it will hold. Close nothing yet."
+}
+
 test "a high needle is warned of before the valve blows" {
   var night = night_at_full_throttle()
   for _ in 0..20 { expect night.tick().is_empty() }

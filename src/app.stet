@@ -3,7 +3,7 @@ import ./city { District, Plant }
 import ./generator { Nudge }
 import ./hours { night_minutes }
 import ./news { News }
-import ./night { Night }
+import ./night { Night, after_one_tick }
 import ./report { Logbook }
 import ./stopwatch { Stopwatch }
 
@@ -135,17 +135,6 @@ pub fn App.tick(edit self) {
   if @night.minute >= @news_ends { @news = none }
   if events.last() is some(event) { @announce(news.of_event(event)) }
   @leave_stopped_generator()
-}
-
-// A claim can't call a method that edits, so this stands in for `Night.tick`.
-fn after_one_tick(night: Night) -> Night {
-  require not night.is_over()
-  claim never panics
-  claim terminates
-
-  var next = copy night
-  _ = next.tick()
-  next
 }
 
 fn App.announce(edit self, take latest: News) {

@@ -283,6 +283,17 @@ pub fn Night.tick(edit self) -> List<Event> {
   events
 }
 
+// A claim can't call a method that edits, so this stands in for `Night.tick`.
+pub fn after_one_tick(night: Night) -> Night {
+  require not night.is_over()
+  claim never panics
+  claim terminates
+
+  var next = copy night
+  _ = next.tick()
+  next
+}
+
 fn Night.run_generators(edit self) -> List<Event> {
   claim every i, each in @generators { each.is_a_minute_after((old @generators)[i]) }
   claim every event in result { event is :warmed_up(_) }

@@ -591,3 +591,24 @@ test "doing as a warning says moves a running generator's throttle that way" (se
     app.tick()
   }
 }
+
+test "when the coach says that it will hold, nothing trips for 30 minutes" {
+  var promises = 0
+  for seed in 0..8 {
+    var app = App.new(), rng = random.new(seed)
+    app.resume()
+    while not app.night.is_over() {
+      for command in erratic_commands(app.night, edit rng) { app.obey(command) }
+      if app.night.needle <= -600 and row_of(app, 22).contains("it will hold") {
+        promises += 1
+        var idle = copy app
+        for _ in 0..30 { idle.tick() }
+        expect idle.night.grid.lit == app.night.grid.lit
+      }
+
+      app.tick()
+    }
+  }
+
+  expect promises > 0
+}
