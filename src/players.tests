@@ -5,6 +5,7 @@ import extra/tui { Frame }
 import ./advice
 import ./city { District, Plant }
 import ./desk
+import ./generator { Nudge }
 import ./map
 import ./news
 import ./night { Night }
@@ -128,4 +129,42 @@ test "each minute of a night that's won can be drawn, and the player is kept inf
   expect told.has("Every home is lit! Hold it steady. The city wakes at 04:00.")
   expect told.has("The kettles are going on. Keep up with them until 06:00.")
   expect frame.text().contains("▇☼") and frame.text().count(" homes") == 11
+}
+
+// The whole city is lit, and then every throttle is pushed until the needle leaves the safe band.
+fn night_pushed(nudge: Nudge) -> Night {
+  var night = Night.new()
+  while night.minute < 450 {
+    if night.minute % 3 == 0 { follow_route(edit night, 500) }
+    _ = night.tick()
+  }
+
+  expect night.grid.lit.size == 11
+  for plant in Plant.all { push_throttle(edit night, plant, nudge) }
+  while night.needle.abs() < 600 { _ = night.tick() }
+  night
+}
+
+fn push_throttle(edit night: Night, plant: Plant, nudge: Nudge) {
+  for _ in 0..20 { night.nudge_throttle(plant, nudge) }
+}
+
+test "the coach asks for the selected generator, and then the lowest number that can be raised" {
+  var night = night_pushed(:down)
+  push_throttle(edit night, :old_mill, :up)
+  expect advice.for_player(night, :big_bess).text.contains("Throttle up, or Inkwell")
+  expect advice.for_player(night, :old_mill).text.contains("Press 2, then ↑")
+  push_throttle(edit night, :gasworks, :up)
+  expect advice.for_player(night, :old_mill).text.contains("Press 3, then ↑")
+  push_throttle(edit night, :tide_race, :up)
+  expect advice.for_player(night, :old_mill).text.contains("Press 4, then ↑")
+}
+
+test "the coach asks for the selected generator, and then the lowest number that can be lowered" {
+  var night = night_pushed(:up)
+  push_throttle(edit night, :gasworks, :down)
+  expect advice.for_player(night, :big_bess).text == "Too much power! Throttle down."
+  expect advice.for_player(night, :gasworks).text == "Too much power! Press 1, then ↓."
+  push_throttle(edit night, :old_mill, :down)
+  expect advice.for_player(night, :gasworks).text == "Too much power! Press 3, then ↓."
 }
