@@ -24,6 +24,7 @@ None.
 - The safe band is the middle 60% of the dial. Outside it the player is warned, and on the low side the windows flicker, but nothing trips until the needle gets to an end.
 - When the needle is outside the safe band and isn't coming back, the coach asks for the selected generator's throttle, if it's running and can move the right way. Otherwise it names the lowest-numbered generator that fits. One that's warming up isn't running.
 - With a low needle and no throttle to raise, the coach says to open the newest district if, with no key pressed, one would trip within 30 minutes and by dawn. Otherwise it says that it will hold. With a high needle and no throttle to lower, it says that the generators are slowing down.
+- Inside the safe band, the coach's line about closing a switch begins "Throttle up" only while a running generator's throttle is under 100%.
 - The more generators are running, the less a given imbalance moves the needle.
 - One district trips in each minute that the needle is at the bottom. It earns nothing for that minute, and its switch can't be closed for the next 30. A switch that the player opened, or that only lost its feed, has no wait.
 - A district that's opened and closed again between two ticks becomes the newest, with no new surge.

@@ -160,8 +160,10 @@ fn general_advice(night: Night) -> Text {
     "The kettles are going on. Keep up with them until {time_of_day(night_minutes)}."
   } else if night.supply() == night.capacity() {
     "Your generators are flat out. Let the surges fade, or bring in another."
-  } else {
+  } else if night.generators.any(each => can_throttle(each, :up)) {
     "Throttle up, and close a switch marked › as the needle swings high."
+  } else {
+    "Close a switch marked › as the needle swings high."
   }
 }
 

@@ -546,6 +546,20 @@ test "with every throttle shut, the coach says that the generators are slowing d
   player.expect_coach("20:24", "20:24", "The needle is still high, but it's coming back.")
 }
 
+test "in the safe band, the coach says to throttle up only while a running generator has room" {
+  at_full = "Close a switch marked › as the needle swings high."
+  with_room = "Throttle up, and close a switch marked › as the needle swings high."
+  var player = after_moves([("20:00", full)])
+  expect player.coach() == at_full
+  player.press(down)
+  expect player.coach() == with_room
+
+  // Gasworks has its throttle at 0%, and is running from 21:30.
+  player = after_moves(gasworks_started)
+  player.expect_coach("21:29", "21:29", at_full)
+  player.expect_coach("21:30", "21:30", with_room)
+}
+
 // A minute's keys from an erratic player, who knows just enough to get several generators running.
 fn erratic_commands(night: Night, edit rng: random.Rng) -> List<app.Command> {
   var commands = List<app.Command>()
