@@ -626,3 +626,59 @@ test "when the coach says that it will hold, nothing trips for 30 minutes" {
 
   expect promises > 0
 }
+
+fn Player.message(self) -> Text { row_of(@app, 16) }
+
+test "a message about a dark district or its neighbor goes when it's lit, and doesn't come back" {
+  var player = after_keys(" b")
+  expect player.message() == "No power reaches Bellfoot. Light a neighbor first."
+  player.press("a")
+  expect player.message() == ""
+  player.press("A")
+  expect player.message() == ""
+  player.press("A")
+  expect player.message() == "Alder Quay is already dark. A small a lights it."
+  player.press("a")
+  expect player.message() == ""
+}
+
+test "a generator is said to be unable to start only until its district is lit" {
+  var player = after_keys(" 2")
+  for key in ["a", "e", "d"] {
+    expect player.message() == "Gasworks can't start until Dyers Row is lit."
+    player.press(key)
+  }
+
+  expect player.message() == ""
+}
+
+test "a generator is said to be running only until it stops" {
+  var player = after_moves(gasworks_started)
+  for time in ["21:30", "21:35"] {
+    player.wait_until(time)
+    expect player.message() == "Gasworks is running. Press 2 to take its throttle."
+  }
+
+  player.press(each("D", "E", "A"))
+  expect player.message() == ""
+}
+
+test "news of a trip stays for 20 minutes, and a switch's wait only until it has reset" {
+  var player = after_keys(" a")
+  for minute in 9..=28 {
+    player.wait_until(time_of_day(minute))
+    expect player.message() == "The needle hit bottom. Alder Quay tripped!"
+  }
+
+  player.wait_until("20:29")
+  expect player.message() == ""
+  player.wait_until("20:30")
+  player.press("a")
+  for time in ["20:30", "20:38"] {
+    player.wait_until(time)
+    expect player.message() == "The switch at Alder Quay tripped, and resets at 20:39."
+  }
+
+  player.wait_until("20:39")
+  expect player.message() == ""
+}
