@@ -682,3 +682,42 @@ test "news of a trip stays for 20 minutes, and a switch's wait only until it has
   player.wait_until("20:39")
   expect player.message() == ""
 }
+
+// Judges a message by its words alone.
+fn is_true_of(night: Night, line: Str) -> Bool {
+  for district in District.all {
+    title = district.title
+    if line.starts_with("No power reaches {title}") { return not night.grid.reaches(district) }
+    if line.starts_with("The switch at {title}") {
+      wait = night.minutes_to_reset(district)
+      return wait > 0 and line.ends_with("resets at {time_of_day(night.minute + wait)}.")
+    }
+
+    if line.contains("until {title} is lit") or line.starts_with("{title} is already dark") {
+      return not night.grid.is_lit(district)
+    }
+  }
+
+  for generator in night.generators {
+    if line.starts_with("{generator.plant.title} is running") { return generator.state is :running }
+  }
+
+  // Any other message has to tell of the past.
+  line == "" or line.contains(" tripped") or line.contains("blew its valve")
+}
+
+test "the message on the screen stays true, whatever is switched and however time passes" (
+  seed: u16,
+) {
+  var app = App.new(), rng = random.new(seed)
+  app.resume()
+  while app.phase is :playing {
+    expect is_true_of(app.night, row_of(app, 16))
+    for command in erratic_commands(app.night, edit rng) {
+      app.obey(command)
+      if command is not :throttle(_) { expect is_true_of(app.night, row_of(app, 16)) }
+    }
+
+    app.tick()
+  }
+}
