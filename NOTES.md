@@ -13,6 +13,7 @@ None.
 7. With good timing I can light the whole city by morning, and mashing keys does worse.
 8. When a warning asks for more or less throttle, doing as it says really moves a running generator's throttle that way.
 9. When the coach says that it will hold, and I press nothing, no district trips in the next 30 minutes.
+10. A refusal is on the screen only while its reason is true.
 
 ## Other rules
 - There's one grid, with one needle and no islands. The Old Mill never stops, and any other generator stops if it loses its path to the mill. So opening Alder Quay darkens everything, even a district beside a running Gasworks.
@@ -31,6 +32,7 @@ None.
 - A needle at the top blows a valve. The generator that's giving the most loses half its output, its throttle is pulled back, and the needle returns to the middle.
 - A generator slows down twice as fast as it speeds up. A new one draws power while it warms up, and its throttle can be set meanwhile. If it's cut off, it has to warm up again, and the throttle keys go back to the mill.
 - No switch or throttle can be moved during a pause, and the minute goes on from where it stopped. A window that's too small pauses the game.
-- A message stays for 20 minutes or until the next one, even if it has stopped being true. Of two in one minute only one is shown, and a trip or a valve comes before a generator that's ready.
+- A message goes at once when it stops being true: when power reaches the switch, the switch resets, the district is lit or the generator stops. The row is then empty, and no message comes back by itself. News of a trip or a valve tells of the past, so it stays true.
+- A message that's still true stays for 20 minutes or until the next one. Of two in one minute only one is shown, and a trip or a valve comes before a generator that's ready.
 - Everything on the screen is visible in 16 colors too, and nothing is shown by color alone.
 - The best score counts only nights that were played to the end, and lasts until the program quits.

@@ -2,7 +2,7 @@
 import ./city { District, Plant }
 import ./generator { Nudge }
 import ./hours { night_minutes }
-import ./news { News }
+import ./news { Message }
 import ./night { Night, after_one_tick }
 import ./report { Logbook }
 import ./stopwatch { Stopwatch }
@@ -16,8 +16,8 @@ pub type Command =
   | select(Plant)
   | throttle(Nudge)
 
-// How long a piece of news stays on the screen.
-const news_minutes = 20
+// The longest that a message stays on the screen.
+const message_minutes = 20
 
 pub type App {
   pub readonly night: Night,
@@ -27,10 +27,11 @@ pub type App {
   pub readonly log: Logbook = Logbook.new(),
   // The highest score of the earlier nights that were played to the end.
   pub readonly best: Int? = none,
-  pub readonly news: News? = none,
-  news_ends: Int = 0,
+  pub readonly message: Message? = none,
+  message_ends: Int = 0,
 }
   claim (@phase is :morning) == @night.is_over()
+  claim if @message is some(message) { message.is_true_of(@night) }
   claim every method except [restart] { @best == old @best }
   // Nothing in the night moves while the clock is stopped.
   claim every pub method except [restart] {
@@ -103,14 +104,14 @@ pub fn App.obey(edit self, command: Command) {
 
   if @phase is not :playing { return }
 
-  @carry_out(command) catch refusal { @announce(news.of_refusal(refusal, @night)) }
+  @carry_out(command) catch refusal { @announce(:refusal(refusal)) }
 }
 
 fn App.carry_out(edit self, command: Command) {
   match command {
     :close(district) => @night.close_switch(district)
     :open(district) if @night.grid.is_lit(district) => @night.open_switch(district)
-    :open(district) => @announce(news.of_already_dark(district))
+    :open(district) => @announce(:already_dark(district))
     :select(plant) => {
       @night.start_generator(plant)
       @selected = plant
@@ -118,6 +119,7 @@ fn App.carry_out(edit self, command: Command) {
     :throttle(nudge) => @night.nudge_throttle(@selected, nudge)
   }
 
+  @message = if_still_true(@message, @night)
   @leave_stopped_generator()
 }
 
@@ -132,14 +134,21 @@ pub fn App.tick(edit self) {
   events = @night.tick()
   @log.record(@night, events)
   if @night.is_over() { @phase = :morning }
-  if @night.minute >= @news_ends { @news = none }
-  if events.last() is some(event) { @announce(news.of_event(event)) }
+  @message = if @night.minute < @message_ends { if_still_true(@message, @night) } else { none }
+  if events.last() is some(event) { @announce(:event(event)) }
   @leave_stopped_generator()
 }
 
-fn App.announce(edit self, take latest: News) {
-  @news = latest
-  @news_ends = @night.minute + news_minutes
+fn App.announce(edit self, latest: Message) {
+  proved require latest.is_true_of(@night)
+
+  @message = latest
+  @message_ends = @night.minute + message_minutes
+}
+
+// A message is dropped and not just hidden, so that it can't come back if it's true again later.
+fn if_still_true(message: Message?, night: Night) -> Message? {
+  if (try message).is_true_of(night) { message } else { none }
 }
 
 // In a collapse, the throttle keys should go on working.

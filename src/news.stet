@@ -5,6 +5,29 @@ import ./night { Event, Night, Refusal }
 pub type Tone = calm | good | warning | bad
 pub data News { text: Text, tone: Tone }
 
+// What the message row is telling of.
+pub type Message = event(Event) | refusal(Refusal) | already_dark(District)
+
+pub fn of_message(message: Message, night: Night) -> News {
+  match message {
+    :event(event) => of_event(event)
+    :refusal(refusal) => of_refusal(refusal, night)
+    :already_dark(district) => of_already_dark(district)
+  }
+}
+
+pub fn Message.is_true_of(self, night: Night) -> Bool {
+  match self {
+    // These tell of the past.
+    :event(:tripped(_, _) | :valve_blown(_)) => true
+    :event(:warmed_up(plant)) => night.generator(plant).state is :running
+    :refusal(:no_power(district)) => not night.grid.reaches(district)
+    :refusal(:resetting(district)) => night.minutes_to_reset(district) > 0
+    :refusal(:cut_off(plant)) => not night.grid.is_lit(plant.district)
+    :already_dark(district) => not night.grid.is_lit(district)
+  }
+}
+
 pub fn of_event(event: Event) -> News {
   match event {
     :tripped(district, 0) => News {
@@ -26,7 +49,7 @@ pub fn of_event(event: Event) -> News {
   }
 }
 
-pub fn of_refusal(refusal: Refusal, night: Night) -> News {
+fn of_refusal(refusal: Refusal, night: Night) -> News {
   text = match refusal {
     :no_power(district) => "No power reaches {district.title}. Light a neighbor first."
     :resetting(district) => {
@@ -40,7 +63,7 @@ pub fn of_refusal(refusal: Refusal, night: Night) -> News {
 }
 
 // Caps Lock is the likely cause.
-pub fn of_already_dark(district: District) -> News {
+fn of_already_dark(district: District) -> News {
   News {
     text: "{district.title} is already dark. A small {district.key} lights it.",
     tone: :warning,

@@ -236,6 +236,9 @@ pub fn Night.tick(edit self) -> List<Event> {
   // The news and the morning report hear of each trip, and of no other.
   claim result.count(event => event is :tripped(_, _)) == if @needle == -dial_end { 1 } else { 0 }
 
+  // A trip can stop a generator in the minute that it's ready, but then the trip is the last event.
+  claim if result.last() is some(:warmed_up(plant)) { @generator(plant).state is :running }
+
   // Only the switch that tripped is given a wait, and not those that lost their feed with it.
   claim every district: District {
     @minutes_to_reset(district)
@@ -296,7 +299,10 @@ pub fn after_one_tick(night: Night) -> Night {
 
 fn Night.run_generators(edit self) -> List<Event> {
   claim every i, each in @generators { each.is_a_minute_after((old @generators)[i]) }
-  claim every event in result { event is :warmed_up(_) }
+  claim every event in result {
+    event is :warmed_up(plant) and @generator(plant).state is :running
+  }
+
   claim @supply() - @demand() == (old self).coming_surplus()
   claim @capacity() == (old self).coming_capacity()
 

@@ -430,7 +430,9 @@ test "whatever is typed, the screen shows the score, the needle and the news" (
     screen = player.screen()
     expect screen.contains("score {player.app.night.score.with_commas()}\n")
     expect screen.count("▼") == 1
-    if player.app.news is some(latest) { expect screen.contains(latest.text) }
+    if player.app.message is some(latest) {
+      expect screen.contains(news.of_message(latest, player.app.night).text)
+    }
   }
 }
 
