@@ -31,7 +31,9 @@ pub type App {
   message_ends: Int = 0,
 }
   claim (@phase is :morning) == @night.is_over()
+  // A message is true for as long as it's shown, which is 20 minutes at most.
   claim if @message is some(message) { message.is_true_of(@night) }
+  claim if @message is not none { @night.minute < @message_ends <= @night.minute + 20 }
   claim every method except [restart] { @best == old @best }
   // Nothing in the night moves while the clock is stopped.
   claim every pub method except [restart] {
@@ -102,9 +104,32 @@ pub fn App.obey(edit self, command: Command) {
     }
   }
 
+  // A command that can't be carried out says why. Any other leaves a message that's still true.
+  claim if old @phase is :playing {
+    match command {
+      :close(district) if not @night.grid.lit.has(district) =>
+        @message is some(:refusal(:no_power(named) | :resetting(named))) and named == district
+      :open(district) if not (old @night).grid.lit.has(district) =>
+        @message == :already_dark(district)
+      :select(plant) if @night.generator(plant).state is :off =>
+        @message == :refusal(:cut_off(plant))
+      else => @keeps_true_message_of(old self)
+    }
+  }
+
   if @phase is not :playing { return }
 
   @carry_out(command) catch refusal { @announce(:refusal(refusal)) }
+}
+
+// The message is the one from before, with no more time to run, unless that has stopped being true.
+spec fn App.keeps_true_message_of(self, before: App) -> Bool {
+  @message_ends == before.message_ends
+    and if before.message is some(message) and message.is_true_of(@night) {
+      @message == message
+    } else {
+      @message is none
+    }
 }
 
 fn App.carry_out(edit self, command: Command) {
@@ -127,6 +152,16 @@ pub fn App.tick(edit self) {
   claim never panics
   claim terminates
   claim if old @phase is :playing { @night == after_one_tick(old @night) }
+
+  // Unless there's news of this minute, a message stays while it's true and has time to run.
+  claim if old @phase is :playing {
+    @message is some(:event(_)) and @message_ends == @night.minute + 20
+      or if @night.minute < old @message_ends {
+        @keeps_true_message_of(old self)
+      } else {
+        @message is none
+      }
+  }
 
   if @phase is not :playing { return }
 

@@ -685,6 +685,32 @@ test "news of a trip stays for 20 minutes, and a switch's wait only until it has
   expect player.message() == ""
 }
 
+test "when a message goes, the one that it replaced doesn't come back" {
+  var player = after_keys(" ae")
+  while player.message() == "" { player.app.tick() }
+  expect player.message() == "The needle hit bottom. Eelmarket tripped!"
+  player.press("B")
+  expect player.message() == "Bellfoot is already dark. A small b lights it."
+  player.press("bB")
+  expect player.message() == ""
+}
+
+test "a message that stays true is shown for 20 minutes, whatever else is pressed" {
+  (keys, line) = each(
+    ("c", "No power reaches Cockle Bay. Light a neighbor first."),
+    (full, "Overspeed! Old Mill blew its valve, and lost half its output."),
+  )
+  var player = after_keys(" {keys}")
+  while player.message() == "" { player.app.tick() }
+  for _ in 0..20 {
+    player.press("1aA{down}")
+    expect player.message() == line
+    player.app.tick()
+  }
+
+  expect player.message() == ""
+}
+
 // Judges a message by its words alone.
 fn is_true_of(night: Night, line: Str) -> Bool {
   for district in District.all {
