@@ -20,7 +20,7 @@ It needs a terminal of at least 80 by 24, with UTF-8. It saves nothing.
 
 To begin, press Space, hold ↑, and press `a` when the bottom of the screen says "Now!". The coach calls your first three switches, and the rest are up to you.
 
-The needle drifts toward BLOW with a surplus and toward TRIP with a shortage, the farther the larger that is, and back to the middle as they even out. Let it climb, and then spend that on a district's surge. If it gets to TRIP, you lose the district that you connected last. If it gets to BLOW, your busiest generator loses half its output. Each lit home earns a point a minute, and 5,000,000 earns the top rank.
+The needle drifts toward BLOW with a surplus and toward TRIP with a shortage, the farther the larger that is, and back to the middle as they even out. Let it climb, and then spend that on a district's surge. If it gets to TRIP, you lose the district that you connected last. If it gets to BLOW, your busiest generator loses half its output. When there's no power to spare, the coach says whether the dip will hold, or which switch to open. Each lit home earns a point a minute, and 5,000,000 earns the top rank.
 
 ## What's proved
 These hold for every sequence of commands and ticks. No command, tick or restart can panic or overflow a number, and every command and tick finishes. Drawing the board can't panic either.
@@ -34,18 +34,20 @@ These hold for every sequence of commands and ticks. No command, tick or restart
 - **Surges.** A dark district's surge grows with every tick, and is then over 1 kW a home. A lit one's fades by 5% a tick, rounded down to a whole watt for each home. No command changes a surge.
 - **The needle.** Each tick swings it by the generators' output, less the demand. That's each lit district's usual load and its whole surge, and the draw of any generator that's warming up. More demand never swings it higher. An imbalance of over 15% of the running capacity always moves it toward that end. One of up to 13% never takes it to an end, and one of up to 8% never takes it out of the safe band.
 - **Warnings.** The coach's line is a warning exactly while the needle is outside the safe band, and the needle's cell on the dial is in the zone that it's in. The forecast that the coach and the arrows use is the next tick's swing, unless you act first. The warning's words, and putting all this on the screen, are only tested.
+- **Advice.** When a warning asks for more or less throttle, the generator that it means is running, and the arrow moves its throttle that way. The coach says that there's no power to spare, or that the generators are slowing down, only when no running generator's throttle can be moved to help. If it says that it will hold and you press nothing, no district goes dark in the next 30 minutes. If it says to open a switch, that's the newest, and a district would have gone dark in that time. Which generator it picks, when several would do, is only tested.
+- **Messages.** A refusal, or the news that a generator is running, is kept only while it's true, and no message for more than 20 minutes. Within that time, one that's still true stays until another takes its place, and an empty row stays empty until there's a new refusal or event. That each tick shows the right event, and that a message's words match the condition that it's kept by, are only tested.
 - **The valve.** One blows exactly when the needle swings to the top. The generator that's giving the most loses half its output, and the needle returns to the middle.
 - **Pauses.** Nothing in the night changes while the clock is stopped, unless you start again.
 
-The proofs begin at a command or a tick, and apart from the warnings they end at the state of the game. They take as given the tables of districts, lines and generators, and the sum that turns a surge into kilowatts. They assume that memory doesn't run out.
+The proofs begin at a command or a tick, and apart from the warnings and the advice they end at the state of the game. They take as given the tables of districts, lines and generators, and the sum that turns a surge into kilowatts. They assume that memory doesn't run out.
 
 ## What's only tested
 - The map's lines, each generator's ratings, and how fast a surge grows.
 - Exactly how far the needle moves in a minute, and how far a blown valve moves a throttle.
 - That each key reaches the right switch or generator, and that a tick comes with every 300 ms of play, whatever the pauses.
 - The balance of the game. A simulated player who reacts once a second lights the whole city with no trips, and 30 who mash keys all do worse.
-- What the screen, the coach and the morning report say. The code that centers the board, reads the keys and runs the timer isn't proved not to panic, since it goes through the terminal library. test/run.stet types into the built program.
+- What the screen, the coach and the morning report say. In drawn nights, tests read the coach's line and the message row off the board, do as the warnings say, and check that each message is true. The code that centers the board, reads the keys and runs the timer isn't proved not to panic, since it goes through the terminal library. test/run.stet types into the built program.
 - The colors. In xterm's 16 and 256 colors and in true color, under any sky, words have a contrast of at least 4.5 to 1, and the dim scenery 1.2 to 1. In eight random nights, no part of the board changes in color alone.
 
 ## The code
-The rules are in src/night.stet, which builds on city, hours, grid, generator, load and needle, and knows nothing of the screen. src/app.stet adds pausing, the stopwatch and messages, and src/view.stet has the layout and the keys.
+The rules are in src/night.stet, which builds on city, hours, grid, generator, load and needle, and knows nothing of the screen. src/app.stet adds pausing, the stopwatch and messages, src/news.stet says what each message reads and when it's true, src/advice.stet is the coach, and src/view.stet has the layout and the keys.
