@@ -107,12 +107,13 @@ pub fn App.obey(edit self, command: Command) {
   // A command that can't be carried out says why. Any other leaves a message that's still true.
   claim if old @phase is :playing {
     match command {
-      :close(district) if not @night.grid.lit.has(district) =>
-        @message is some(:refusal(:no_power(named) | :resetting(named))) and named == district
+      :close(district) if not @night.grid.lit.has(district) => @has_just_said(
+        :refusal(:no_power(district))
+      ) or @has_just_said(:refusal(:resetting(district)))
       :open(district) if not (old @night).grid.lit.has(district) =>
-        @message == :already_dark(district)
+        @has_just_said(:already_dark(district))
       :select(plant) if @night.generator(plant).state is :off =>
-        @message == :refusal(:cut_off(plant))
+        @has_just_said(:refusal(:cut_off(plant)))
       else => @keeps_true_message_of(old self)
     }
   }
@@ -120,6 +121,10 @@ pub fn App.obey(edit self, command: Command) {
   if @phase is not :playing { return }
 
   @carry_out(command) catch refusal { @announce(:refusal(refusal)) }
+}
+
+spec fn App.has_just_said(self, message: Message) -> Bool {
+  @message == message and @message_ends == @night.minute + 20
 }
 
 // The message is the one from before, with no more time to run, unless that has stopped being true.
@@ -155,7 +160,7 @@ pub fn App.tick(edit self) {
 
   // Unless there's news of this minute, a message stays while it's true and has time to run.
   claim if old @phase is :playing {
-    @message is some(:event(_)) and @message_ends == @night.minute + 20
+    @message is some(:event(event)) and @has_just_said(:event(event))
       or if @night.minute < old @message_ends {
         @keeps_true_message_of(old self)
       } else {
