@@ -579,6 +579,23 @@ fn erratic_commands(night: Night, edit rng: random.Rng) -> List<app.Command> {
   commands
 }
 
+fn erratic_score(seed: Int) -> Int {
+  var app = App.new(), rng = random.new(seed)
+  app.resume()
+  while not app.night.is_over() {
+    for command in erratic_commands(app.night, edit rng) { app.obey(command) }
+    app.tick()
+  }
+
+  app.night.score
+}
+
+// These scores come from the program as it was before there were storms.
+test "erratic play on the calm night scores what it always has" {
+  expect List.filled_by(6, seed => erratic_score(seed))
+    == [609_400, 611_750, 341_950, 468_600, 396_400, 368_150]
+}
+
 fn running_throttles(night: Night) -> Int {
   night.generators.sum(each => if each.state is :running { each.throttle } else { 0 })
 }
