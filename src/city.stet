@@ -28,20 +28,25 @@ pub table Plant | key: Char | title: Str  | district: District {
   big_bess      | '4'       | "Big Bess"  | :kiln_end
 }
 
-// Lists each line once, from its west or north end.
-table has_line_from(start: District, end: District) -> Bool {
-  :alder_quay | :bellfoot or :eelmarket  => true
-  :bellfoot   | :cockle_bay or :foxglove => true
-  :cockle_bay | :glasshill               => true
-  :dyers_row  | :eelmarket               => true
-  :eelmarket  | :inkwell                 => true
-  :foxglove   | :glasshill or :juniper   => true
-  :glasshill  | :highspire or :kiln_end  => true
-  :inkwell    | :juniper                 => true
-  :juniper    | :kiln_end                => true
-  _           | _                        => false
+// Each line runs from its west or north end.
+pub table Line | from: District | to: District {
+  a_b          | :alder_quay    | :bellfoot
+  a_e          | :alder_quay    | :eelmarket
+  b_c          | :bellfoot      | :cockle_bay
+  b_f          | :bellfoot      | :foxglove
+  c_g          | :cockle_bay    | :glasshill
+  d_e          | :dyers_row     | :eelmarket
+  e_i          | :eelmarket     | :inkwell
+  f_g          | :foxglove      | :glasshill
+  f_j          | :foxglove      | :juniper
+  g_h          | :glasshill     | :highspire
+  g_k          | :glasshill     | :kiln_end
+  i_j          | :inkwell       | :juniper
+  j_k          | :juniper       | :kiln_end
 }
 
-pub fn have_line(a: District, b: District) -> Bool { has_line_from(a, b) or has_line_from(b, a) }
+pub fn Line.joins(self, a: District, b: District) -> Bool {
+  @from == a and @to == b or @from == b and @to == a
+}
 
 pub const total_households = District.all.sum(district => district.households)

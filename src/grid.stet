@@ -1,18 +1,25 @@
-// The switches, and where the power gets to.
+// The switches and the lines, and where the power gets to.
 //
 // Each district has one switch, and a line is closed while the switches at both of its ends are. A
-// switch can't close, or stay closed, without power. So the closed districts are the lit ones.
-import ./city { District, Plant, have_line, total_households }
+// switch can't close, or stay closed, without power. So the closed districts are the lit ones. A
+// line that has fallen carries nothing.
+import ./city { District, Line, Plant, total_households }
 
-// Power gets to a district straight from the mill, or along a line from one of the `sources`.
-pub spec fn is_fed_by(sources: [District], district: District) -> Bool {
-  district == Plant.old_mill.district or any source in sources { have_line(source, district) }
+spec fn have_whole_line(a: District, b: District, fallen: [Line]) -> Bool {
+  any line: Line { line.joins(a, b) and not fallen.has(line) }
+}
+
+// Power gets to a district straight from the mill, or along a whole line from one of the `sources`.
+pub spec fn is_fed_by(sources: [District], district: District, fallen: [Line]) -> Bool {
+  district == Plant.old_mill.district
+    or any source in sources { have_whole_line(source, district, fallen) }
 }
 
 // Each district is fed by those before it, so following the lines back always ends at the mill.
-spec fn leads_back_to_mill(order: [District]) -> Bool {
+spec fn leads_back_to_mill(order: [District], fallen: [Line]) -> Bool {
   every i in 0..order.size {
-    order[i] == Plant.old_mill.district or any j in 0..i { have_line(order[j], order[i]) }
+    order[i] == Plant.old_mill.district
+      or any j in 0..i { have_whole_line(order[j], order[i], fallen) }
   }
 }
 
@@ -22,9 +29,10 @@ pub type Grid {
   // The same districts, in an order in which power can flow through them. The two differ once a
   // district has lost its first feed, and lives on one that was connected after it.
   pub readonly flow: List<District> = [],
+  pub readonly fallen: List<Line> = [],
 }
   claim every district: District { @lit.has(district) == @flow.has(district) }
-  claim leads_back_to_mill(@flow)
+  claim leads_back_to_mill(@flow, @fallen)
   claim every district: District { @lit.count(each => each == district) <= 1 }
   claim @lit.size <= District.all.size
   claim @lit.sum(district => district.households) <= total_households
@@ -35,9 +43,9 @@ pub fn Grid.is_lit(self, district: District) -> Bool { @lit.has(district) }
 
 // Whether there's power at this district's switch.
 pub fn Grid.reaches(self, district: District) -> Bool {
-  claim result == is_fed_by(@lit, district)
+  claim result == is_fed_by(@lit, district, @fallen)
 
-  can_feed(@lit, district)
+  can_feed(@lit, district, @fallen)
 }
 
 pub fn Grid.close(edit self, district: District) {
@@ -49,41 +57,62 @@ pub fn Grid.close(edit self, district: District) {
   proof fits_in_the_city(@lit)
 }
 
-// The opened district is dark, the rest keep their order, and each that can still be fed is lit.
+// Any opened district is dark, the rest keep their order, and each that can still be fed is lit.
+pub spec fn Grid.is_what_remains_of(self, before: Grid, opened: District?) -> Bool {
+  @lit == before.lit.filter(each => @flow.has(each)) and every district in before.lit {
+    @lit.has(district) == (opened != district and is_fed_by(@lit, district, @fallen))
+  }
+}
+
 pub spec fn Grid.is_after_opening(self, before: Grid, opened: District) -> Bool {
-  not @lit.has(opened)
-    and @lit == before.lit.filter(each => @flow.has(each))
-    and every other in before.lit {
-      if other != opened and is_fed_by(@lit, other) { @lit.has(other) }
-    }
+  @fallen == before.fallen and @is_what_remains_of(before, opened)
 }
 
 // Darkens this district, and any others that have no other path to the mill.
 pub fn Grid.open(edit self, district: District) {
   claim @is_after_opening(old self, district)
 
-  @flow = trace_from_mill(@lit.filter(each => each != district))
+  @flow = trace_from_mill(@lit.filter(each => each != district), @fallen)
   @lit.retain(each => @flow.has(each))
 }
 
-fn can_feed(sources: [District], district: District) -> Bool {
-  district == Plant.old_mill.district or sources.any(source => have_line(source, district))
+// Brings a line down, and darkens any districts that have no other path to the mill.
+pub fn Grid.fell(edit self, line: Line) {
+  claim @fallen == old @fallen + [line] and @is_what_remains_of(old self, opened: none)
+
+  @fallen.push(line)
+  @flow = trace_from_mill(@lit, @fallen)
+  @lit.retain(each => @flow.has(each))
+}
+
+pub fn Grid.mend(edit self, line: Line) {
+  claim @fallen == (old @fallen).filter(each => each != line) and @lit == old @lit
+
+  @fallen.retain(each => each != line)
+}
+
+fn can_feed(sources: [District], district: District, fallen: [Line]) -> Bool {
+  district == Plant.old_mill.district
+    or sources.any(
+      source => Line.all.any(line => line.joins(source, district) and not fallen.has(line))
+    )
 }
 
 // Returns those of the `closed` districts that power gets to, in the order that it does.
-fn trace_from_mill(closed: [District]) -> List<District> {
+fn trace_from_mill(closed: [District], fallen: [Line]) -> List<District> {
   claim terminates
-  claim leads_back_to_mill(result)
+  claim leads_back_to_mill(result, fallen)
   claim every district in result { closed.has(district) }
   claim every district in closed {
-    if is_fed_by(result, district) { result.has(district) }
+    if is_fed_by(result, district, fallen) { result.has(district) }
   }
 
   var fed = List<District>()
   loop {
     decreases closed.count(each => not fed.has(each))
 
-    next = closed.first_where(each => not fed.has(each) and can_feed(fed, each)) else return fed
+    next =
+      closed.first_where(each => not fed.has(each) and can_feed(fed, each, fallen)) else return fed
     fed.push(next)
   }
 }

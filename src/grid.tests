@@ -8,11 +8,13 @@ fn grid_of(keys: Str) -> Grid {
   grid
 }
 
+fn lit_keys(grid: Grid) -> Text { grid.lit.map(district => "{district.key}").join("") }
+
 // Closes the switches in `keys`, opens one, and returns the keys of those that are still lit.
 fn lit_after_opening(keys: Str, opened: Char) -> Text {
   var grid = grid_of(keys)
   grid.open(district_of(opened))
-  grid.lit.map(district => "{district.key}").join("")
+  lit_keys(grid)
 }
 
 test lit_after_opening {
@@ -32,4 +34,35 @@ test "at first, power reaches only the district beside the mill" {
 
 test "power can be led to every district" {
   expect grid_of("abcedfghijk").lit.size == District.all.size
+}
+
+fn lit_after_felling(keys: Str, lines: [Line]) -> Text {
+  var grid = grid_of(keys)
+  for line in lines { grid.fell(line) }
+  lit_keys(grid)
+}
+
+test lit_after_felling {
+  "abc", [:b_c]         => "ab"
+  "abce", [:a_b]        => "ae"
+  "abc", [:j_k]         => "abc"
+  // A loop survives one fallen line, but not two.
+  "abcgf", [:b_f]       => "abcgf"
+  "abcgf", [:b_f, :b_c] => "ab"
+  "abcgf", [:a_b]       => "a"
+}
+
+test "a fallen line carries nothing until it's mended, and that lights nothing" {
+  var grid = grid_of("ab")
+  grid.fell(:a_b)
+  expect not grid.reaches(:bellfoot)
+  grid.mend(:a_b)
+  expect grid.reaches(:bellfoot) and lit_keys(grid) == "a"
+}
+
+test "an opening finds no other path across a fallen line" {
+  var grid = grid_of("abcgf")
+  grid.fell(:b_f)
+  grid.open(:cockle_bay)
+  expect lit_keys(grid) == "ab"
 }

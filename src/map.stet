@@ -2,7 +2,7 @@
 //
 // A tile has two rows of picture, then a nameplate, and then a row of figures.
 import extra/tui { Frame, Style }
-import ./city { District, Plant, have_line }
+import ./city { District, Line, Plant }
 import ./desk
 import ./drawing { kilowatts }
 import ./generator { Generator }
@@ -46,13 +46,9 @@ fn Tile.top(self) -> Int { 2 + @row * row_pitch }
 type Current = dead | live | flowing(is_forward: Bool)
 
 pub fn draw(edit frame: Frame, night: Night, selected: Plant) {
-  for from in District.all {
-    for to in District.all {
-      if Int(from) < Int(to) and have_line(from, to) {
-        current = current_between(night, from, to)
-        draw_line(edit frame, district_tile(from), district_tile(to), current, night.minute)
-      }
-    }
+  for line in Line.all {
+    current = current_in(night, line)
+    draw_line(edit frame, district_tile(line.from), district_tile(line.to), current, night.minute)
   }
 
   for generator in night.generators {
@@ -65,8 +61,8 @@ pub fn draw(edit frame: Frame, night: Night, selected: Plant) {
   for district in District.all { draw_district(edit frame, night, district) }
 }
 
-fn current_between(night: Night, from: District, to: District) -> Current {
-  match (night.grid.flow.find(from), night.grid.flow.find(to)) {
+fn current_in(night: Night, line: Line) -> Current {
+  match (night.grid.flow.find(line.from), night.grid.flow.find(line.to)) {
     (some(a), some(b)) => :flowing(a < b)
     (none, none) => :dead
     else => :live

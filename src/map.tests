@@ -11,12 +11,7 @@ fn are_adjacent(a: Tile, b: Tile) -> Bool {
 }
 
 test "every line joins two tiles that are next to each other" {
-  for a in District.all {
-    for b in District.all {
-      if have_line(a, b) { expect are_adjacent(district_tile(a), district_tile(b)) }
-    }
-  }
-
+  expect Line.all.all(line => are_adjacent(district_tile(line.from), district_tile(line.to)))
   expect Plant.all.all(plant => are_adjacent(plant_tile(plant), district_tile(plant.district)))
 }
 

@@ -142,7 +142,7 @@ spec fn Night.cuts_off(self, plant: Plant) -> Bool {
 // The switch is open, there's power at it, and it isn't resetting after a trip.
 spec fn Night.can_close(self, district: District) -> Bool {
   not @grid.lit.has(district)
-    and is_fed_by(@grid.lit, district)
+    and is_fed_by(@grid.lit, district, @grid.fallen)
     and @resets_at[Int(district)] <= @minute
 }
 

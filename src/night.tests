@@ -1,4 +1,4 @@
-import ./city { have_line }
+import ./city { Line }
 
 fn Night.wait(edit self, minutes: Int) -> List<Event> {
   var events = List<Event>()
@@ -159,9 +159,11 @@ test "the city has just the lines on its map" {
   for a in District.all {
     for b in District.all {
       is_drawn = lines.has("{a.key}{b.key}") or lines.has("{b.key}{a.key}")
-      expect have_line(a, b) == is_drawn
+      expect Line.all.any(line => line.joins(a, b)) == is_drawn
     }
   }
+
+  expect Line.all.all(line => line.name == "{line.from.key}_{line.to.key}")
 }
 
 // Which of these closed switches the mill's power gets to, in the order given.
