@@ -109,7 +109,9 @@ pub fn App.obey(edit self, command: Command) {
     match command {
       :close(district) if not @night.grid.lit.has(district) => @has_just_said(
         :refusal(:no_power(district))
-      ) or @has_just_said(:refusal(:resetting(district)))
+      )
+        or @has_just_said(:refusal(:line_down(district)))
+        or @has_just_said(:refusal(:resetting(district)))
       :open(district) if not (old @night).grid.lit.has(district) =>
         @has_just_said(:already_dark(district))
       :select(plant) if @night.generator(plant).state is :off =>

@@ -49,4 +49,6 @@ pub fn Line.joins(self, a: District, b: District) -> Bool {
   @from == a and @to == b or @from == b and @to == a
 }
 
+pub fn Line.title(self) -> Text { "{@from.key}–{@to.key}" }
+
 pub const total_households = District.all.sum(district => district.households)

@@ -48,6 +48,13 @@ pub fn Grid.reaches(self, district: District) -> Bool {
   can_feed(@lit, district, @fallen)
 }
 
+// Whether a fallen line is all that keeps power from this district's switch.
+pub fn Grid.is_severed(self, district: District) -> Bool {
+  claim result == (is_fed_by(@lit, district, []) and not is_fed_by(@lit, district, @fallen))
+
+  can_feed(@lit, district, fallen: []) and not @reaches(district)
+}
+
 pub fn Grid.close(edit self, district: District) {
   require @reaches(district) and not @is_lit(district)
   claim @lit == old @lit + [district]

@@ -19,9 +19,10 @@ pub fn of_message(message: Message, night: Night) -> News {
 pub fn Message.is_true_of(self, night: Night) -> Bool {
   match self {
     // These tell of the past.
-    :event(:tripped(_, _) | :valve_blown(_)) => true
+    :event(:tripped(_, _) | :valve_blown(_) | :fell(_, _)) => true
     :event(:warmed_up(plant)) => night.generator(plant).state is :running
     :refusal(:no_power(district)) => not night.grid.reaches(district)
+    :refusal(:line_down(district)) => night.grid.is_severed(district)
     :refusal(:resetting(district)) => night.minutes_to_reset(district) > 0
     :refusal(:cut_off(plant)) => not night.grid.is_lit(plant.district)
     :already_dark(district) => not night.grid.is_lit(district)
@@ -46,12 +47,18 @@ pub fn of_event(event: Event) -> News {
       text: "{plant.title} is running. Press {plant.key} to take its throttle.",
       tone: :good,
     }
+    :fell(line, 0) => News { text: "The line {line.title()} fell!", tone: :bad }
+    :fell(line, darkened) => News {
+      text: "The line {line.title()} fell, and {darkened.with_noun("district", "districts")} went dark!",
+      tone: :bad,
+    }
   }
 }
 
 fn of_refusal(refusal: Refusal, night: Night) -> News {
   text = match refusal {
     :no_power(district) => "No power reaches {district.title}. Light a neighbor first."
+    :line_down(district) => "The line to {district.title} is down."
     :resetting(district) => {
       ready = night.minute + night.minutes_to_reset(district)
       "The switch at {district.title} tripped, and resets at {time_of_day(ready)}."

@@ -1,16 +1,17 @@
 // One night's game: what the player can do, and what happens in each tick, which is one minute.
 must not panic
 
-import ./city { District, Plant, total_households }
+import ./city { District, Line, Plant, total_households }
 import ./generator { Generator, Nudge, rating_of }
 import ./grid { Grid, is_fed_by }
 import ./hours { Minute, night_minutes }
 import ./load { Load, usual_load }
 import ./needle { Needle, dial_end, swing }
+import ./storm { Storm, line_falling_at }
 
 const reset_minutes = 30
 
-pub type Refusal = no_power(District) | resetting(District) | cut_off(Plant)
+pub type Refusal = no_power(District) | line_down(District) | resetting(District) | cut_off(Plant)
 
 pub type Event =
   // The needle hit the bottom. `others` lost their path to the mill along with this district.
@@ -18,8 +19,11 @@ pub type Event =
   // The needle hit the top.
   | valve_blown(Plant)
   | warmed_up(Plant)
+  // A strike. `darkened` districts lost their path to the mill.
+  | fell(Line, darkened: Size)
 
 pub type Night {
+  pub readonly storm: Storm?,
   pub readonly minute: Minute = 0,
   pub readonly score: Int = 0,
   pub readonly needle: Needle = 0,
@@ -41,15 +45,18 @@ pub type Night {
   claim every each in @generators {
     each.plant is :old_mill or each.state is :off or @grid.lit.has(each.plant.district)
   }
+  claim every method { @storm == old @storm }
   // These cover any command that's added later, too.
   claim every pub method except [tick] { @is_same_moment_as(old self) }
   claim every pub method except [tick, open_switch] { @keeps_the_lights_of(old self) }
 
-pub fn Night.new() -> Night {
+pub fn Night.new(storm: Storm? = none) -> Night {
+  claim result.storm == storm and result.grid.fallen.is_empty()
   claim result.minute == 0 and result.score == 0 and result.grid.lit.is_empty()
   claim every district: District { result.minutes_to_reset(district) == 0 }
 
   Night {
+    storm,
     grid: Grid.new(),
     generators: Plant.all.map(plant => Generator.new(plant)),
     loads: District.all.map(district => Load.new(district)),
@@ -118,14 +125,16 @@ spec fn Night.coming_capacity(self) -> Int { @generators.sum(each => each.next_c
 
 spec fn Night.coming_needle(self) -> Int { swing(@needle, @coming_surplus(), @coming_capacity()) }
 
-// What the player does never changes the score, the clock, the needle, a surge or a switch's wait,
-// and never adds to a generator's output. Only time does those.
+// What the player does never changes the score, the clock, the needle, a surge, a switch's wait or
+// which lines are down, and never adds to a generator's output. Only time does those.
 pub spec fn Night.is_same_moment_as(self, before: Night) -> Bool {
-  @score == before.score
+  @storm == before.storm
+    and @score == before.score
     and @minute == before.minute
     and @needle == before.needle
     and @loads == before.loads
     and @resets_at == before.resets_at
+    and @grid.fallen == before.grid.fallen
     and every i in 0..Plant.all.size { @generators[i].output <= before.generators[i].output }
 }
 
@@ -158,6 +167,7 @@ pub fn Night.close_switch(edit self, district: District) {
   claim succeeds == @grid.lit.has(district)
 
   if @grid.is_lit(district) { return }
+  if @grid.is_severed(district) { fail Refusal.line_down(district) }
   if not @grid.reaches(district) { fail Refusal.no_power(district) }
   if @minutes_to_reset(district) > 0 { fail Refusal.resetting(district) }
   @grid.close(district)
@@ -174,8 +184,12 @@ pub fn Night.open_switch(edit self, district: District) {
   claim @is_after_opening(old self, district)
 
   @grid.open(district)
-  for edit each in @generators {
-    if each.plant is not :old_mill and not @grid.is_lit(each.plant.district) { each.stop() }
+  stop_cut_off(edit @generators, @grid)
+}
+
+fn stop_cut_off(edit generators: List<Generator>, grid: Grid) {
+  for edit each in generators {
+    if each.plant is not :old_mill and not grid.is_lit(each.plant.district) { each.stop() }
   }
 }
 
@@ -216,7 +230,8 @@ pub fn Night.nudge_throttle(edit self, plant: Plant, nudge: Nudge) {
   @generators[Int(plant)].nudge(nudge)
 }
 
-// Plays one minute. A district that trips in it earns nothing for it.
+// Plays one minute. A district that goes dark in it earns nothing for it. The events are in order
+// of importance, with the most important last.
 pub fn Night.tick(edit self) -> List<Event> {
   require not @is_over()
   claim @minute == old @minute + 1
@@ -226,17 +241,27 @@ pub fn Night.tick(edit self) -> List<Event> {
   spec swung = (old self).coming_needle()
   claim @needle == if swung == dial_end { 0 } else { swung }
 
+  // A line falls at its time, and at no other.
+  spec struck = line_falling_at(old @minute + 1, old @storm)
+  claim every line: Line {
+    @grid.fallen.has(line) == (struck == line or (old @grid).fallen.has(line))
+  }
+
   // The newest district trips when the needle hits the bottom, and nothing does at any other time.
+  // Any other goes dark only if that, or a strike, leaves it no path.
   claim if @needle == -dial_end {
-    (old @grid).lit.last() is some(newest) and @grid.is_after_opening(old @grid, newest)
+    (old @grid).lit.last() is some(newest) and @grid.is_what_remains_of(old @grid, opened: newest)
+  } else if struck is not none {
+    @grid.is_what_remains_of(old @grid, opened: none)
   } else {
-    @grid == old @grid
+    @grid.lit == (old @grid).lit
   }
 
   // The news and the morning report hear of each trip, and of no other.
   claim result.count(event => event is :tripped(_, _)) == if @needle == -dial_end { 1 } else { 0 }
 
-  // A trip can stop a generator in the minute that it's ready, but then the trip is the last event.
+  // A trip or a strike can stop a generator in the minute that it's ready, but is then the last
+  // event.
   claim if result.last() is some(:warmed_up(plant)) { @generator(plant).state is :running }
 
   // Only the switch that tripped is given a wait, and not those that lost their feed with it.
@@ -253,11 +278,12 @@ pub fn Night.tick(edit self) -> List<Event> {
     @generator(plant).output <= (old self).generator(plant).output + rating_of(plant).ramp
   }
 
-  // Only a valve disturbs a generator that power still reaches. A trip doesn't.
+  // Only a valve disturbs a generator that power still reaches. A trip or a strike doesn't.
   claim result.count(event => event is :valve_blown(_)) == if swung == dial_end { 1 } else { 0 }
   claim every i, each in @generators {
     if result.has(:valve_blown(each.plant)) {
       each.has_blown_after((old @generators)[i], among: old @generators)
+        or struck is not none and @cuts_off(each.plant)
     } else {
       @cuts_off(each.plant) or each.is_a_minute_after((old @generators)[i])
     }
@@ -278,6 +304,7 @@ pub fn Night.tick(edit self) -> List<Event> {
   @needle = @swung_needle()
   if @needle == -dial_end { events.push(@trip_newest()) }
   if @needle == dial_end { events.push(@blow_valve()) }
+  if line_falling_at(@minute + 1, @storm) is some(line) { events.push(@fell(line)) }
 
   points = @lit_households()
   tick_loads(edit @loads, @grid, @minute)
@@ -342,6 +369,13 @@ fn Night.trip_newest(edit self) -> Event {
   @open_switch(newest)
   @resets_at[Int(newest)] = @minute + 1 + reset_minutes
   :tripped(newest, lit_before - @grid.lit.size - 1)
+}
+
+fn Night.fell(edit self, line: Line) -> Event {
+  lit_before = @grid.lit.size
+  @grid.fell(line)
+  stop_cut_off(edit @generators, @grid)
+  :fell(line, lit_before - @grid.lit.size)
 }
 
 // Venting takes the speed out of the flywheels, so one overspeed blows just one valve.

@@ -1,5 +1,3 @@
-import ./city { Line }
-
 fn Night.wait(edit self, minutes: Int) -> List<Event> {
   var events = List<Event>()
   for _ in 0..minutes { events.append(@tick()) }
@@ -146,6 +144,68 @@ test "a night of doing nothing ends at dawn, with no points" {
   expect night.wait(599).is_empty() and not night.is_over()
   _ = night.tick()
   expect night.is_over() and night.score == 0
+}
+
+// The ticket's table, with each line as the keys of its ends.
+const strikes = [
+  "bf ei gh jk bc",
+  "gk bf gh bc fj",
+  "ab bf ei gh jk",
+  "ei ae gh cg jk",
+  "de fg gh ij ab",
+  "gh bc fj ae fg",
+  "ij bc ei gk ae",
+  "fg gk ab bf ei",
+  "gk ij jk ab ae",
+]
+
+// The line that falls in this storm's strike, counting from 0.
+fn struck_line(storm: Storm, strike: Int) -> Text { strikes[storm - 1][strike * 3..strike * 3 + 2] }
+
+fn keys_of(line: Line) -> Text { "{line.from.key}{line.to.key}" }
+
+test "each storm brings down its five lines, at 22:00 and every 90 minutes after" {
+  storm = each(1..=9)
+  var night = Night.new(storm)
+  for strike in 0..5 {
+    expect night.wait(if strike == 0 { 119 } else { 89 }).is_empty()
+    expect night.tick() is [:fell(line, 0)] and keys_of(line) == struck_line(storm, strike)
+  }
+
+  expect night.wait(120).is_empty() and night.grid.fallen.size == 5
+}
+
+// It's 21:59, and these districts have only just been lit.
+fn night_before_strike(storm: Storm, districts: [District]) -> Night {
+  var night = Night.new(storm)
+  _ = night.wait(119)
+  for district in districts { night.close_switch(district) }
+  night
+}
+
+test "districts that a strike leaves with no path earn nothing, and their generators stop" {
+  var night = night_before_strike(3, [:alder_quay, :bellfoot, :cockle_bay])
+  night.start_generator(:tide_race)
+  expect night.tick() == [:fell(:a_b, 2)]
+  expect night.score == 400 and night.generator(:tide_race).state == :off
+  expect District.all.all(district => night.minutes_to_reset(district) == 0)
+  expect night.close_switch(:bellfoot) fails :line_down(:bellfoot)
+  expect night.close_switch(:cockle_bay) fails :no_power(:cockle_bay)
+}
+
+test "a trip in the minute of a strike comes first, and can take away the other path" {
+  var night = night_before_strike(1, [:alder_quay, :bellfoot, :foxglove, :cockle_bay, :glasshill])
+  night.needle = -999
+  expect night.tick() == [:tripped(:glasshill, 0), :fell(:b_f, 1)]
+  expect night.grid.lit == [:alder_quay, :bellfoot, :cockle_bay]
+  expect night.minutes_to_reset(:glasshill) == 30 and night.minutes_to_reset(:foxglove) == 0
+}
+
+test "a switch behind a fallen line is told so, even while it's resetting" {
+  var night = night_before_strike(3, [:alder_quay, :bellfoot])
+  night.needle = -999
+  expect night.tick() == [:tripped(:bellfoot, 0), :fell(:a_b, 0)]
+  expect night.close_switch(:bellfoot) fails :line_down(:bellfoot)
 }
 
 type Step = close(District) | open(District) | start(Plant) | throttle(Plant, Notch) | wait(Pause)
