@@ -6,6 +6,7 @@ import ./news { Message }
 import ./night { Night, after_one_tick }
 import ./report { Logbook }
 import ./stopwatch { Stopwatch }
+import ./storm { Storm, storm_after, storm_count }
 
 pub type Phase = briefing | playing | paused | morning
 
@@ -25,31 +26,32 @@ pub type App {
   pub readonly stopwatch: Stopwatch = Stopwatch.new(),
   pub readonly selected: Plant = :old_mill,
   pub readonly log: Logbook = Logbook.new(),
-  // The highest score of the earlier nights that were played to the end.
-  pub readonly best: Int? = none,
+  // The best score of the calm night, and then that of each storm.
+  bests: List<Int?>,
   pub readonly message: Message? = none,
   message_ends: Int = 0,
 }
+  claim @bests.size == storm_count + 1
   claim (@phase is :morning) == @night.is_over()
   // A message is true for as long as it's shown, which is 20 minutes at most.
   claim if @message is some(message) { message.is_true_of(@night) }
   claim if @message is not none { @night.minute < @message_ends <= @night.minute + 20 }
-  claim every method except [restart] { @best == old @best }
+  claim every method except [restart, next_storm] { @bests == old @bests }
   // Nothing in the night moves while the clock is stopped.
-  claim every pub method except [restart] {
+  claim every pub method except [restart, next_storm] {
     if old @phase is not :playing { @night == old @night }
   }
-  claim every method except [restart, tick] { @night.is_same_moment_as(old @night) }
-  claim every pub method except [restart, tick, obey] { @night == old @night }
+  claim every method except [restart, next_storm, tick] { @night.is_same_moment_as(old @night) }
+  claim every pub method except [restart, next_storm, tick, obey] { @night == old @night }
   // A command or a tick never starts the clock, and only dawn stops it.
-  claim every pub method except [restart, resume, pause, show_briefing] {
+  claim every pub method except [restart, next_storm, resume, pause, show_briefing] {
     @phase == old @phase or @phase is :morning
   }
 
-pub fn App.new() -> App {
-  claim result.best is none
+pub fn App.new(storm: Storm? = none) -> App {
+  claim result.night.storm == storm and every best in result.bests { best is none }
 
-  App { night: Night.new() }
+  App { night: Night.new(storm), bests: List.filled(storm_count + 1, none) }
 }
 
 pub fn App.resume(edit self) {
@@ -71,18 +73,47 @@ pub fn App.show_briefing(edit self) {
 // `now` is how long the program has been running.
 pub fn App.keep_time(edit self, now: Duration) { @stopwatch.follow(@phase is :playing, now) }
 
+// The highest score of the earlier nights in this storm that were played to the end.
+pub fn App.best(self) -> Int? { @bests[@night.storm else 0] }
+
+// The night is a fresh one, and the last counts toward its own storm's best score and no other's.
+spec fn App.is_fresh_after(self, before: App) -> Bool {
+  @night.minute == 0
+    and @night.score == 0
+    and @night.grid.lit.is_empty()
+    and @night.grid.fallen.is_empty()
+    and every i, best in before.bests {
+      // A night that was abandoned doesn't count, however well it was going.
+      if i == (before.night.storm else 0) and before.night.minute == night_minutes {
+        @bests[i] is some(score) and score == max(best else 0, before.night.score)
+      } else {
+        @bests[i] == best
+      }
+    }
+}
+
 pub fn App.restart(edit self) {
   claim never panics
-  claim @night.minute == 0 and @night.score == 0 and @night.grid.lit.is_empty()
+  claim @is_fresh_after(old self) and @night.storm == (old @night).storm
 
-  // A night that was abandoned doesn't count, however well it was going.
-  claim if (old @night).minute < night_minutes { @best == old @best }
-  claim if (old @night).minute == night_minutes {
-    @best is some(best) and best == max((old @best) else 0, (old @night).score)
+  self = App { night: Night.new(@night.storm), phase: :playing, bests: @bests_with_tonight() }
+}
+
+pub fn App.next_storm(edit self) {
+  claim never panics
+  claim @is_fresh_after(old self) and @phase is :briefing
+  claim (@night.storm else 0) == (((old @night).storm else 0) + 1) % 10
+
+  self = App { night: Night.new(storm_after(@night.storm)), bests: @bests_with_tonight() }
+}
+
+fn App.bests_with_tonight(self) -> List<Int?> {
+  var bests = copy @bests
+  if @phase is :morning {
+    bests[@night.storm else 0] = max(@best() else 0, @night.score)
   }
 
-  best = if @phase is :morning { max(@best else 0, @night.score) } else { @best }
-  self = App { night: Night.new(), phase: :playing, best }
+  bests
 }
 
 // Commands only count while the clock runs, so the night can't be played standing still.

@@ -1,4 +1,4 @@
-// lights
+// lights [--storm N]
 //
 // Runs the game on the terminal until the player quits.
 import cli
@@ -7,10 +7,15 @@ import screen_io { ScreenIo }
 import terminal
 import extra/term_ui as ui
 import ./app { App }
+import ./storm { Storm }
 import ./view
 
 // Lights Back by Morning: reconnect a city after a blackout.
-data Options is cli.Cli {}
+data Options {
+  storm: Storm?,  // begin with storm N, from 1 to 9
+}
+
+Options is cli.Cli { storm as "--storm N" }
 
 // How long the program has to finish after a signal such as SIGTERM.
 const time_to_stop = 5s
@@ -31,8 +36,8 @@ fn run_on_screen(edit app: App) -> ui.Ending {
 }
 
 fn main() -> u8 {
-  _ = cli.read<Options>("lights") catch e { return cli.report(e) }
-  var app = App.new()
+  options = cli.read<Options>("lights") catch e { return cli.report(e) }
+  var app = App.new(options.storm)
   ending = run_on_screen(edit app) catch e {
     return io.report(1, "lights: can't use the terminal: {e}")
   }

@@ -36,3 +36,16 @@ test "it says so if there's no terminal" {
   Terminal.attached = false
   expect main() == 1 and Log.lines.any(line => line.contains("can't use the terminal"))
 }
+
+test "--storm begins with that storm" {
+  run_as_written()
+  Env.arguments = ["--storm", "9"]
+  Stdin.after(1s, "q")
+  expect main() == 0 and Stdout.out.contains("Storm 9")
+}
+
+test "a storm that isn't from 1 to 9 is a usage error" {
+  Env.arguments = ["--storm", each("0", "10", "x", "-1", "")]
+  expect main() == 2 and Log.lines.any(line => line.contains("--storm"))
+  expect Stdout.out.is_empty()
+}

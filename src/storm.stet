@@ -2,7 +2,12 @@
 import ./city { Line }
 import ./hours { Minute }
 
-pub type Storm = Int where 1 <= it <= 9
+pub const storm_count = 9
+
+pub type Storm = Int where 1 <= it <= storm_count
+
+// The calm night comes between the last storm and the first.
+pub fn storm_after(storm: Storm?) -> Storm? { Storm.of((storm else 0) + 1) }
 
 // Every storm strikes at the same five times. `key` sends the crew to the line that fell.
 pub table Strike | minute: Minute | key: Char {

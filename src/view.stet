@@ -85,6 +85,7 @@ fn is_minute_up(watch: Stopwatch) -> Bool {
 fn handle_break(edit app: App) {
   if ui.is_pressed(:char(' ')) { app.resume() }
   if ui.is_pressed(:char('r')) { app.restart() }
+  if ui.is_pressed(:char('s')) { app.next_storm() }
   if ui.is_pressed(:char('q')) { ui.quit() }
 }
 
@@ -96,10 +97,10 @@ table style_of(tone: Tone) -> Style {
 }
 
 table key_help(phase: app.Phase) -> Str {
-  :briefing => "Space play   q quit"
+  :briefing => "Space play   r start again   s next storm   q quit"
   :playing  => "↑↓ throttle   1-4 generator   a-k close switch   A-K open it   Space pause"
-  :paused   => "Space go on   ? how to play   r start again   q quit"
-  :morning  => "r another night   q quit"
+  :paused   => "Space go on   ? how to play   r start again   s next storm   q quit"
+  :morning  => "r another night   s next storm   q quit"
 }
 
 fn draw_board(edit board: Frame, app: App) {
@@ -123,7 +124,7 @@ fn draw_board(edit board: Frame, app: App) {
       draw_desk(edit board, app)
       put_centered(edit board, 22, "PAUSED", palette.bright)
     }
-    :morning => report.draw_morning(edit board, 17, app.night, app.log, app.best)
+    :morning => report.draw_morning(edit board, 17, app.night, app.log, app.best())
   }
 }
 
@@ -141,7 +142,13 @@ fn draw_header(edit board: Frame, night: Night) {
   board.put(2, 0, "TALLOWMERE", palette.muted)
   board.put(14, 0, time_of_day(night.minute), palette.bright)
   homes = "{night.lit_households().with_commas()} of {total_households.with_commas()} homes lit"
-  put_centered(edit board, 0, homes, palette.lamplight)
+  if night.storm is some(storm) {
+    board.put(21, 0, "Storm {storm}", palette.warning)
+    put_before(edit board, 58, 0, homes, palette.lamplight)
+  } else {
+    put_centered(edit board, 0, homes, palette.lamplight)
+  }
+
   score = "score {night.score.with_commas()}"
   put_before(edit board, board_columns - 2, 0, score, palette.bright)
 }

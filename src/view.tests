@@ -1,13 +1,16 @@
 // A Session runs the view with no terminal.
 import colors { ColorSupport }
 import random
+import ./storm { Storm }
 
 const up = "\x1b[A"
 const down = "\x1b[B"
 
 type Player { app: App, session: ui.Session }
 
-fn Player.new() -> Player { Player { app: App.new(), session: ui.Session.new((80, 24)) } }
+fn Player.new(storm: Storm? = none) -> Player {
+  Player { app: App.new(storm), session: ui.Session.new((80, 24)) }
+}
 
 fn Player.frame(edit self) -> Frame {
   @session.render((edit provider) => with ui.View = edit provider { show(edit @app) })
@@ -33,8 +36,8 @@ fn Player.wait(edit self, minutes: Int) {
   }
 }
 
-fn after_keys(keys: Str) -> Player {
-  var player = Player.new()
+fn after_keys(keys: Str, storm: Storm? = none) -> Player {
+  var player = Player.new(storm)
   player.press(keys)
   player
 }
@@ -273,7 +276,7 @@ test "a night that's abandoned doesn't count toward the best score, or wipe it" 
   var player = after_keys(" a")
   player.wait(10)
   player.press(" r")
-  expect player.app.best is none
+  expect player.app.best() is none
 
   player.press("a")
   player.wait(600)
@@ -283,7 +286,7 @@ test "a night that's abandoned doesn't count toward the best score, or wipe it" 
   player.wait(20)
   expect player.app.night.score == 8000
   player.press(each(" r", "?r"))
-  expect player.app.night.score == 0 and player.app.best == 3200
+  expect player.app.night.score == 0 and player.app.best() == 3200
 }
 
 // What's drawn, as it comes out on a terminal that has only these colors.
@@ -448,8 +451,8 @@ fn Player.wait_until(edit self, time: Str) {
   }
 }
 
-fn after_moves(moves: [Move]) -> Player {
-  var player = after_keys(" ")
+fn after_moves(moves: [Move], storm: Storm? = none) -> Player {
+  var player = after_keys(" ", storm)
   for (time, keys) in moves {
     player.wait_until(time)
     player.press(keys)
@@ -765,4 +768,100 @@ test "the message on the screen stays true, whatever is switched and however tim
 
     app.tick()
   }
+}
+
+fn Player.header(self) -> Text { row_of(@app, 0) }
+
+fn Player.key_row(self) -> Text { row_of(@app, 23) }
+
+test "s opens the next storm's briefing, and the calm night comes after the ninth" {
+  var player = after_keys("", storm: 9)
+  expect player.header().contains("Storm 9")
+  player.press("s")
+  expect player.screen().contains("LIGHTS BACK BY MORNING")
+    and not player.header().contains("Storm")
+  for storm in 1..=9 {
+    player.press("s")
+    expect player.screen().contains("LIGHTS BACK BY MORNING")
+    expect player.header().contains("Storm {storm}")
+  }
+}
+
+test "on each stopped screen, r replays the storm and s moves on, and both are listed" {
+  (time, stop, keys) = each(
+    ("22:30", "?", "Space play   r start again   s next storm   q quit"),
+    ("22:30", " ", "Space go on   ? how to play   r start again   s next storm   q quit"),
+    ("06:00", "", "r another night   s next storm   q quit"),
+  )
+  (key, storm, phase) = each(("r", 3, app.Phase.playing), ("s", 4, :briefing))
+  var player = after_moves([("20:00", "a"), (time, stop)], storm: 3)
+  expect player.key_row() == keys
+  player.press(key)
+  expect player.app.night == Night.new(storm) and player.app.phase == phase
+  expect player.message() == ""
+}
+
+test "during play, s does nothing" {
+  expect after_keys(" as", storm: 1).app == after_keys(" a", storm: 1).app
+}
+
+test "each storm has its own best score" {
+  var player = after_moves([("20:00", "a"), ("06:00", "s ")])
+  player.wait_until("06:00")
+  expect player.header().contains("Storm 1") and not player.screen().contains("best")
+
+  player.press("{"s".repeat(9)} ")
+  player.wait_until("06:00")
+  expect not player.header().contains("Storm") and player.screen().contains("Your best is 3,200.")
+
+  player.press("s a")
+  player.wait_until("06:00")
+  expect player.screen().contains("That's your best night yet!")
+}
+
+test "a night that's left by s before dawn sets no best score" {
+  player = after_moves([("20:00", "a"), ("05:59", " {"s".repeat(10)}")], storm: 2)
+  expect player.app.night.storm == 2 and player.app.best() is none
+}
+
+const two_lit: List<Move> = [
+  ("20:00", full),
+  ("20:20", "a"),
+  ("20:45", "b"),
+  ("21:00", down.repeat(11)),
+]
+
+test "a strike darkens a district that has no other path, and leaves power to spare" {
+  var player = after_moves(two_lit, storm: 3)
+  player.wait_until("21:59")
+  expect player.header().ends_with("score 80,300")
+  player.wait_until("22:00")
+  expect player.header().ends_with("score 80,700") and player.app.night.grid.lit == [:alder_quay]
+  expect player.message() == "The line a–b fell, and 1 district went dark!"
+  player.press("b")
+  expect player.message() == "The line to Bellfoot is down."
+  player.wait_until("22:08")
+  expect player.message() == "Overspeed! Old Mill blew its valve, and lost half its output."
+  expect player.app.night.grid.lit == [:alder_quay] and not player.screen().contains("wait")
+}
+
+test "a strike stops a generator that it cuts off, and gives no switch a wait" {
+  var player = after_moves(gasworks_started + [("21:20", "1{down.repeat(7)}")], storm: 5)
+  player.wait_until("21:59")
+  expect player.app.night.generator(:gasworks).state == :running
+  expect player.header().ends_with("score 97,400")
+  player.press(each("", "2"))
+  player.wait_until("22:00")
+  expect player.app.night.generator(:gasworks).state == :off and player.app.selected == :old_mill
+  expect not player.app.night.grid.is_lit(:dyers_row) and not player.screen().contains("wait")
+  expect player.header().ends_with("score 98,250")
+}
+
+test "a line is said to be down only while it's all that keeps the power away" {
+  var player = after_moves([("22:00", "abf")], storm: 1)
+  expect player.message() == "The line to Foxglove is down."
+  player.press("c")
+  expect player.message() == "The line to Foxglove is down."
+  player.press(each("g", "B"))
+  expect player.message() == ""
 }
