@@ -168,11 +168,7 @@ fn general_advice(night: Night) -> Text {
 }
 
 fn ready_districts(night: Night) -> List<District> {
-  District.all.filter(district => {
-    not night.grid.is_lit(district)
-      and night.grid.reaches(district)
-      and night.minutes_to_reset(district) == 0
-  })
+  District.all.filter(district => night.is_ready(district))
 }
 
 fn would_hold(night: Night, district: District) -> Bool {

@@ -6,7 +6,7 @@ import ./news { Message }
 import ./night { Night, after_one_tick }
 import ./report { Logbook }
 import ./stopwatch { Stopwatch }
-import ./storm { Storm, storm_after, storm_count }
+import ./storm { Storm, Strike, storm_after, storm_count }
 
 pub type Phase = briefing | playing | paused | morning
 
@@ -16,6 +16,7 @@ pub type Command =
   // Gives this generator the throttle keys, and starts it if it's off.
   | select(Plant)
   | throttle(Nudge)
+  | send_crew(Strike)
 
 // The longest that a message stays on the screen.
 const message_minutes = 20
@@ -132,21 +133,23 @@ pub fn App.obey(edit self, command: Command) {
       :select(plant) => @night.is_after_starting(old @night, plant)
         and @selected == if @night.generator(plant).state is :off { old @selected } else { plant }
       :throttle(nudge) => @night.is_after_nudging(old @night, old @selected, nudge)
+      :send_crew(strike) => @night.is_after_sending(old @night, strike)
     }
   }
 
   // A command that can't be carried out says why. Any other leaves a message that's still true.
   claim if old @phase is :playing {
     match command {
-      :close(district) if not @night.grid.lit.has(district) => @has_just_said(
-        :refusal(:no_power(district))
-      )
-        or @has_just_said(:refusal(:line_down(district)))
-        or @has_just_said(:refusal(:resetting(district)))
+      :close(district) if not @night.grid.lit.has(district) =>
+        @night.switch_refusal(district) is some(refusal) and @has_just_said(:refusal(refusal))
       :open(district) if not (old @night).grid.lit.has(district) =>
         @has_just_said(:already_dark(district))
       :select(plant) if @night.generator(plant).state is :off =>
         @has_just_said(:refusal(:cut_off(plant)))
+      :send_crew(strike) if @night.line_needing_crew(strike) is some(line) => match @night.repair {
+        some(repair) => @has_just_said(:refusal(:crew_busy(repair.done_at)))
+        none => @has_just_said(:refusal(:both_ends_live(line)))
+      }
       else => @keeps_true_message_of(old self)
     }
   }
@@ -180,6 +183,7 @@ fn App.carry_out(edit self, command: Command) {
       @selected = plant
     }
     :throttle(nudge) => @night.nudge_throttle(@selected, nudge)
+    :send_crew(strike) => @night.send_crew(strike)
   }
 
   @message = if_still_true(@message, @night)

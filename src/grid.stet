@@ -41,6 +41,9 @@ pub fn Grid.new() -> Grid { Grid {} }
 
 pub fn Grid.is_lit(self, district: District) -> Bool { @lit.has(district) }
 
+// How many of this line's two ends are lit.
+pub fn Grid.lit_ends(self, line: Line) -> Int { [line.from, line.to].count(end => @is_lit(end)) }
+
 // Whether there's power at this district's switch.
 pub fn Grid.reaches(self, district: District) -> Bool {
   claim result == is_fed_by(@lit, district, @fallen)

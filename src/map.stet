@@ -116,7 +116,7 @@ fn draw_district(edit frame: Frame, night: Night, district: District) {
     (palette.lit_plate, "{district.households.with_commas()} homes", palette.lamplight)
   } else if wait > 0 {
     (palette.tripped_plate, "wait {wait} min", palette.bad)
-  } else if night.grid.reaches(district) {
+  } else if night.is_ready(district) {
     (palette.ready_plate, "› {kilowatts(load.draw(night.minute))}", palette.good)
   } else {
     (palette.dark_plate, kilowatts(load.draw(night.minute)), palette.muted)

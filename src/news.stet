@@ -19,12 +19,16 @@ pub fn of_message(message: Message, night: Night) -> News {
 pub fn Message.is_true_of(self, night: Night) -> Bool {
   match self {
     // These tell of the past.
-    :event(:tripped(_, _) | :valve_blown(_) | :fell(_, _)) => true
+    :event(:tripped(_, _) | :valve_blown(_) | :fell(_, _) | :mended(_)) => true
     :event(:warmed_up(plant)) => night.generator(plant).state is :running
     :refusal(:no_power(district)) => not night.grid.reaches(district)
     :refusal(:line_down(district)) => night.grid.is_severed(district)
     :refusal(:resetting(district)) => night.minutes_to_reset(district) > 0
     :refusal(:cut_off(plant)) => not night.grid.is_lit(plant.district)
+    :refusal(:crew_beside(district, until)) =>
+      night.endangers_crew(district) and night.repair?.done_at == until
+    :refusal(:crew_busy(until)) => night.repair?.done_at == until
+    :refusal(:both_ends_live(line)) => night.grid.lit_ends(line) == 2
     :already_dark(district) => not night.grid.is_lit(district)
   }
 }
@@ -52,6 +56,7 @@ pub fn of_event(event: Event) -> News {
       text: "The line {line.title()} fell, and {darkened.with_noun("district", "districts")} went dark!",
       tone: :bad,
     }
+    :mended(line) => News { text: "The line {line.title()} is mended.", tone: :good }
   }
 }
 
@@ -64,6 +69,10 @@ fn of_refusal(refusal: Refusal, night: Night) -> News {
       "The switch at {district.title} tripped, and resets at {time_of_day(ready)}."
     }
     :cut_off(plant) => "{plant.title} can't start until {plant.district.title} is lit."
+    :crew_beside(district, until) =>
+      "The crew is working beside {district.title} until {time_of_day(until)}."
+    :crew_busy(until) => "The crew is busy until {time_of_day(until)}."
+    :both_ends_live(line) => "Both ends are live. Open {line.from.title} or {line.to.title} first."
   }
 
   News { text, tone: :warning }

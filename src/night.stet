@@ -7,11 +7,25 @@ import ./grid { Grid, is_fed_by }
 import ./hours { Minute, night_minutes }
 import ./load { Load, usual_load }
 import ./needle { Needle, dial_end, swing }
-import ./storm { Storm, line_falling_at }
+import ./storm { Storm, Strike, line_falling_at }
 
 const reset_minutes = 30
+const mend_minutes = 20
 
-pub type Refusal = no_power(District) | line_down(District) | resetting(District) | cut_off(Plant)
+// What the crew is doing. The line is whole once the clock gets to `done_at`.
+pub data Repair { line: Line, done_at: Int }
+
+pub type Refusal =
+  // A switch can't be closed.
+  | crew_beside(District, until: Int)
+  | line_down(District)
+  | no_power(District)
+  | resetting(District)
+  // A generator can't be started.
+  | cut_off(Plant)
+  // The crew can't be sent.
+  | crew_busy(until: Int)
+  | both_ends_live(Line)
 
 pub type Event =
   // The needle hit the bottom. `others` lost their path to the mill along with this district.
@@ -21,6 +35,7 @@ pub type Event =
   | warmed_up(Plant)
   // A strike. `darkened` districts lost their path to the mill.
   | fell(Line, darkened: Size)
+  | mended(Line)
 
 pub type Night {
   pub readonly storm: Storm?,
@@ -29,6 +44,7 @@ pub type Night {
   pub readonly needle: Needle = 0,
   pub readonly grid: Grid,
   pub readonly generators: List<Generator>,
+  pub readonly repair: Repair? = none,
   loads: List<Load>,
   // For each district, the minute from which its switch can be closed again after a trip.
   resets_at: List<Int>,
@@ -45,13 +61,20 @@ pub type Night {
   claim every each in @generators {
     each.plant is :old_mill or each.state is :off or @grid.lit.has(each.plant.district)
   }
+  // The line that the crew is on is down, and never has both ends lit.
+  claim if @repair is some(repair) {
+    @grid.fallen.has(repair.line)
+      and not (@grid.lit.has(repair.line.from) and @grid.lit.has(repair.line.to))
+      and @minute < repair.done_at <= @minute + 20
+  }
   claim every method { @storm == old @storm }
   // These cover any command that's added later, too.
   claim every pub method except [tick] { @is_same_moment_as(old self) }
   claim every pub method except [tick, open_switch] { @keeps_the_lights_of(old self) }
+  claim every pub method except [tick, send_crew] { @repair == old @repair }
 
 pub fn Night.new(storm: Storm? = none) -> Night {
-  claim result.storm == storm and result.grid.fallen.is_empty()
+  claim result.storm == storm and result.grid.fallen.is_empty() and result.repair is none
   claim result.minute == 0 and result.score == 0 and result.grid.lit.is_empty()
   claim every district: District { result.minutes_to_reset(district) == 0 }
 
@@ -148,11 +171,39 @@ spec fn Night.cuts_off(self, plant: Plant) -> Bool {
   plant is not :old_mill and not @grid.lit.has(plant.district)
 }
 
-// The switch is open, there's power at it, and it isn't resetting after a trip.
+// The switch is open, there's power at it, it isn't resetting after a trip, and closing it wouldn't
+// light both ends of the crew's line.
 spec fn Night.can_close(self, district: District) -> Bool {
   not @grid.lit.has(district)
     and is_fed_by(@grid.lit, district, @grid.fallen)
     and @resets_at[Int(district)] <= @minute
+    and not (@repair is some(repair)
+      and any other in @grid.lit { repair.line.joins(district, other) })
+}
+
+// Whether lighting this district would leave both ends of the crew's line lit.
+pub fn Night.endangers_crew(self, district: District) -> Bool {
+  @repair is some(repair) and @grid.lit.any(other => repair.line.joins(district, other))
+}
+
+// Whether this switch would close now. The map marks those that would with ›.
+pub fn Night.is_ready(self, district: District) -> Bool {
+  claim result == @can_close(district)
+
+  not @grid.is_lit(district) and @switch_refusal(district) is none
+}
+
+// The first reason why this open switch can't be closed.
+pub fn Night.switch_refusal(self, district: District) -> Refusal? {
+  if @repair is some(repair) and @endangers_crew(district) {
+    :crew_beside(district, repair.done_at)
+  } else if not @grid.reaches(district) {
+    if @grid.is_severed(district) { :line_down(district) } else { :no_power(district) }
+  } else if @minutes_to_reset(district) > 0 {
+    :resetting(district)
+  } else {
+    none
+  }
 }
 
 pub spec fn Night.is_after_closing(self, before: Night, district: District) -> Bool {
@@ -167,9 +218,7 @@ pub fn Night.close_switch(edit self, district: District) {
   claim succeeds == @grid.lit.has(district)
 
   if @grid.is_lit(district) { return }
-  if @grid.is_severed(district) { fail Refusal.line_down(district) }
-  if not @grid.reaches(district) { fail Refusal.no_power(district) }
-  if @minutes_to_reset(district) > 0 { fail Refusal.resetting(district) }
+  if @switch_refusal(district) is some(refusal) { fail refusal }
   @grid.close(district)
 }
 
@@ -230,6 +279,40 @@ pub fn Night.nudge_throttle(edit self, plant: Plant, nudge: Nudge) {
   @generators[Int(plant)].nudge(nudge)
 }
 
+// This strike's line, if it's down and the crew isn't on it.
+pub fn Night.line_needing_crew(self, strike: Strike) -> Line? {
+  line = strike.line_in(try @storm)
+  if @grid.fallen.has(line) and @repair?.line != line { line } else { none }
+}
+
+// A crew that's free goes to the strike's line, if that's down and has a dark end.
+pub spec fn Night.is_after_sending(self, before: Night, strike: Strike) -> Bool {
+  storm = before.storm else return self == before
+  line = strike.line_in(storm)
+  if before.repair is none
+      and before.grid.fallen.has(line)
+      and not (before.grid.lit.has(line.from) and before.grid.lit.has(line.to)) {
+    @grid == before.grid
+      and @generators == before.generators
+      and @repair is some(repair)
+      and repair.line == line
+      and repair.done_at == @minute + 20
+  } else {
+    self == before
+  }
+}
+
+// Does nothing if the line isn't down, or the crew is already there.
+pub fn Night.send_crew(edit self, strike: Strike) {
+  claim @is_after_sending(old self, strike)
+  claim succeeds == (@line_needing_crew(strike) is none)
+
+  line = @line_needing_crew(strike) else return
+  if @repair is some(repair) { fail Refusal.crew_busy(repair.done_at) }
+  if @grid.lit_ends(line) == 2 { fail Refusal.both_ends_live(line) }
+  @repair = Repair { line, done_at: @minute + mend_minutes }
+}
+
 // Plays one minute. A district that goes dark in it earns nothing for it. The events are in order
 // of importance, with the most important last.
 pub fn Night.tick(edit self) -> List<Event> {
@@ -241,11 +324,14 @@ pub fn Night.tick(edit self) -> List<Event> {
   spec swung = (old self).coming_needle()
   claim @needle == if swung == dial_end { 0 } else { swung }
 
-  // A line falls at its time, and at no other.
+  // A line falls at its time, and is whole again when the crew is done. Nothing else changes one.
   spec struck = line_falling_at(old @minute + 1, old @storm)
+  spec finished = if (old @repair)?.done_at == old @minute + 1 { (old @repair)?.line } else { none }
   claim every line: Line {
-    @grid.fallen.has(line) == (struck == line or (old @grid).fallen.has(line))
+    @grid.fallen.has(line) == (struck == line or (old @grid).fallen.has(line) and finished != line)
   }
+
+  claim @repair == if finished is none { old @repair } else { none }
 
   // The newest district trips when the needle hits the bottom, and nothing does at any other time.
   // Any other goes dark only if that, or a strike, leaves it no path.
@@ -301,6 +387,7 @@ pub fn Night.tick(edit self) -> List<Event> {
     each.output <= (old @generators)[i].output + rating_of(each.plant).ramp
   }
 
+  if @finish_repair() is some(line) { events.push(:mended(line)) }
   @needle = @swung_needle()
   if @needle == -dial_end { events.push(@trip_newest()) }
   if @needle == dial_end { events.push(@blow_valve()) }
@@ -352,6 +439,15 @@ fn tick_loads(edit loads: List<Load>, grid: Grid, minute: Minute) {
   }
 
   for edit each in loads { each.tick(grid.is_lit(each.district)) }
+}
+
+// Returns the line that's mended in this minute. One of its ends is dark, so no light changes.
+fn Night.finish_repair(edit self) -> Line? {
+  repair = try @repair
+  if repair.done_at > @minute + 1 { return none }
+  @grid.mend(repair.line)
+  @repair = none
+  repair.line
 }
 
 fn Night.trip_newest(edit self) -> Event {

@@ -208,6 +208,30 @@ test "a switch behind a fallen line is told so, even while it's resetting" {
   expect night.close_switch(:bellfoot) fails :line_down(:bellfoot)
 }
 
+test "the crew is the first reason given for a switch that's also cut off and resetting" {
+  var night = night_before_strike(3, [:alder_quay, :bellfoot])
+  night.needle = -999
+  _ = night.tick()
+  night.send_crew(:first)
+  expect night.close_switch(:bellfoot) fails :crew_beside(:bellfoot, 140)
+}
+
+test "a minute's events end with a strike, after a trip, a mend and a generator that's ready" {
+  var night = Night.new(1)
+  _ = night.wait(190)
+  night.send_crew(:first)
+  _ = night.wait(19)
+  for district in [District.alder_quay, :eelmarket, :dyers_row, :bellfoot] {
+    night.close_switch(district)
+  }
+
+  night.start_generator(:gasworks)
+  for _ in 0..19 { _ = night.run_generators() }
+  night.needle = -999
+  expect night.tick()
+    == [:warmed_up(:gasworks), :mended(:b_f), :tripped(:bellfoot, 0), :fell(:e_i, 0)]
+}
+
 type Step = close(District) | open(District) | start(Plant) | throttle(Plant, Notch) | wait(Pause)
 type Notch = Int where 0 <= it <= 20
 type Pause = Int where 1 <= it <= 40

@@ -14,6 +14,7 @@ import ./night { Night }
 import ./palette
 import ./report
 import ./stopwatch { Stopwatch, minute_length }
+import ./storm { Storm, Strike }
 
 const board_columns = 80
 const board_rows = 24
@@ -68,6 +69,10 @@ fn handle_play(edit app: App) {
     if ui.is_pressed(:char(plant.key)) { app.obey(:select(plant)) }
   }
 
+  for strike in Strike.all {
+    if ui.is_pressed(:char(strike.key)) { app.obey(:send_crew(strike)) }
+  }
+
   if ui.is_pressed(:up) or ui.is_pressed(:right) { app.obey(:throttle(:up)) }
   if ui.is_pressed(:down) or ui.is_pressed(:left) { app.obey(:throttle(:down)) }
 
@@ -96,11 +101,12 @@ table style_of(tone: Tone) -> Style {
   :bad     => palette.bad
 }
 
-table key_help(phase: app.Phase) -> Str {
-  :briefing => "Space play   r start again   s next storm   q quit"
-  :playing  => "↑↓ throttle   1-4 generator   a-k close switch   A-K open it   Space pause"
-  :paused   => "Space go on   ? how to play   r start again   s next storm   q quit"
-  :morning  => "r another night   s next storm   q quit"
+table key_help(phase: app.Phase, storm: Storm?) -> Str {
+  :briefing | _       => "Space play   r start again   s next storm   q quit"
+  :playing  | none    => "↑↓ throttle   1-4 generator   a-k close switch   A-K open it   Space pause"
+  :playing  | some(_) => "↑↓ throttle   1-4 generator   5-9 crew   a-k close   A-K open   Space pause"
+  :paused   | _       => "Space go on   ? how to play   r start again   s next storm   q quit"
+  :morning  | _       => "r another night   s next storm   q quit"
 }
 
 fn draw_board(edit board: Frame, app: App) {
@@ -110,7 +116,7 @@ fn draw_board(edit board: Frame, app: App) {
   draw_header(edit board, app.night)
   report.draw_timeline(edit board, 1, app.log)
   map.draw(edit board, app.night, app.selected)
-  put_centered(edit board, 23, key_help(app.phase), palette.muted)
+  put_centered(edit board, 23, key_help(app.phase, app.night.storm), palette.muted)
   match app.phase {
     :briefing => {
       draw_desk(edit board, app)

@@ -1,7 +1,6 @@
 // A Session runs the view with no terminal.
 import colors { ColorSupport }
 import random
-import ./storm { Storm }
 
 const up = "\x1b[A"
 const down = "\x1b[B"
@@ -864,4 +863,68 @@ test "a line is said to be down only while it's all that keeps the power away" {
   expect player.message() == "The line to Foxglove is down."
   player.press(each("g", "B"))
   expect player.message() == ""
+}
+
+// The figures under a district's nameplate.
+fn Player.figures(edit self, district: District) -> Text {
+  rows = @screen().lines().map(row => "{row}")
+  plate = "{district.key} {district.title}"
+  row = rows.find_where(each => each.contains(plate)) else panic("it isn't on the map")
+  column = rows[row].cut_text(plate).0.char_count()
+  "{rows[row + 1].pad_end(80).char_list()[column..column + 12].map(char => "{char}").join("").trim()}"
+}
+
+test "a crew key does nothing on the calm night, or until its line is down" {
+  (storm, time) = each((none, "04:00"), (some(Storm(3)), "21:59"))
+  var player = after_moves(two_lit + [(time, "k")], storm)
+  before = copy player.app
+  player.press("56789")
+  expect player.app == before
+}
+
+test "the crew keeps the far end of its line dark for 20 minutes, and mending lights nothing" {
+  var player = after_moves(two_lit + [("22:00", "5"), ("22:10", "5")], storm: 3)
+  expect player.message().starts_with("Overspeed!")
+  player.press("b")
+  expect player.message() == "The crew is working beside Bellfoot until 22:20."
+  player.wait_until("22:19")
+  expect not player.figures(:bellfoot).contains("›")
+  player.wait_until("22:20")
+  expect player.message() == "The line a–b is mended." and player.header().ends_with("score 88,700")
+  expect player.app.night.grid.lit == [:alder_quay] and player.figures(:bellfoot).starts_with("›")
+  player.press("b")
+  expect player.app.night.grid.lit == [:alder_quay, :bellfoot]
+}
+
+test "there's only one crew" {
+  var player = after_moves([("23:30", "")], storm: 1)
+  expect player.message() == "The line e–i fell!"
+  player.press("5")
+  player.wait_until("23:49")
+  player.press("6")
+  expect player.message() == "The crew is busy until 23:50."
+  player.wait_until("23:50")
+  expect player.message() == "The line b–f is mended."
+  player.press("6")
+  player.wait_until("00:10")
+  expect player.message() == "The line e–i is mended." and player.app.night.grid.fallen.is_empty()
+}
+
+test "a busy crew is the first reason given, even if both ends are live" {
+  player = after_moves([("23:30", "6abcgf5")], storm: 1)
+  expect player.app.night.grid.lit_ends(:b_f) == 2
+  expect player.message() == "The crew is busy until 23:50."
+}
+
+test "either end of the crew's line can be lit, so long as the other is dark" {
+  var player = after_moves([("22:00", "5aeijfb")], storm: 1)
+  expect player.message() == "The crew is working beside Bellfoot until 22:20."
+  player.press("F")
+  expect player.message() == ""
+  player.press("bf")
+  expect player.message() == "The crew is working beside Foxglove until 22:20."
+}
+
+test "the crew can't be sent during a pause" {
+  expect after_moves([("22:00", " 5")], storm: 1).app.night.repair is none
 }
