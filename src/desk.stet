@@ -1,10 +1,13 @@
-// The control desk: the needle on its dial, and the selected generator's throttle.
+// The control desk: the needle on its dial, the storm's forecast, and the selected generator's
+// throttle.
 import extra/tui { Frame, Style }
 import ./drawing { kilowatts, put_before, put_centered }
 import ./generator { Generator }
 import ./needle { Needle, Zone, dial_end, zone_of }
+import ./news { time_of_day }
 import ./night { Night }
 import ./palette
+import ./storm { strike_after }
 
 const dial_center = 39
 
@@ -71,6 +74,19 @@ fn column_of(needle: Needle) -> Int {
   claim ((result - dial_center).abs() >= dial_reach) == (needle.abs() == dial_end)
 
   dial_center + needle * dial_reach / dial_end
+}
+
+// Takes one row, which is empty on the calm night.
+pub fn draw_forecast(edit frame: Frame, row: Int, night: Night) {
+  if night.storm is some(storm) and strike_after(night.minute) is some(strike) {
+    forecast = "The line {strike.line_in(storm).title()} falls at {time_of_day(strike.minute)}."
+    frame.put(3, row, forecast, palette.warning)
+  }
+
+  if night.repair is some(repair) {
+    crew = "Crew on {repair.line.title()} until {time_of_day(repair.done_at)}."
+    put_before(edit frame, 76, row, crew, palette.bright)
+  }
 }
 
 // Takes one row.

@@ -9,6 +9,7 @@ import ./generator { Generator }
 import ./needle { zone_of }
 import ./night { Night }
 import ./palette
+import ./storm { Strike, strike_after }
 
 const tile_width = 12
 const column_pitch = 16
@@ -51,6 +52,8 @@ pub fn draw(edit frame: Frame, night: Night, selected: Plant) {
     draw_line(edit frame, district_tile(line.from), district_tile(line.to), current, night.minute)
   }
 
+  for strike in Strike.all { mark_strike(edit frame, night, strike) }
+
   for generator in night.generators {
     plant = generator.plant
     current = current_from(night, generator)
@@ -62,6 +65,7 @@ pub fn draw(edit frame: Frame, night: Night, selected: Plant) {
 }
 
 fn current_in(night: Night, line: Line) -> Current {
+  if night.grid.fallen.has(line) { return :dead }
   match (night.grid.flow.find(line.from), night.grid.flow.find(line.to)) {
     (some(a), some(b)) => :flowing(a < b)
     (none, none) => :dead
@@ -101,6 +105,25 @@ fn draw_line(edit frame: Frame, from: Tile, to: Tile, current: Current, minute: 
     spark = if is_eastward { minute % length } else { length - 1 - minute % length }
     frame.put(left + spark, from.top() + 2, "•", palette.bright)
   }
+}
+
+// Marks this strike's line if the crew is on it, it's down, or it's the next to fall.
+fn mark_strike(edit frame: Frame, night: Night, strike: Strike) {
+  line = strike.line_in(night.storm else return)
+  (mark, style) = if night.repair?.line == line {
+    ("[×{strike.key}]", palette.bright)
+  } else if night.grid.fallen.has(line) {
+    ("×{strike.key}", palette.bad)
+  } else if strike_after(night.minute) == strike {
+    ("!!", palette.warning)
+  } else {
+    return
+  }
+
+  // The mark goes in the middle of the gap between the two tiles.
+  from = district_tile(line.from)
+  (column, row) = if from.column == district_tile(line.to).column { (6, 4) } else { (14, 2) }
+  frame.put(from.left() + column - mark.char_count() / 2, from.top() + row, mark, style)
 }
 
 fn draw_district(edit frame: Frame, night: Night, district: District) {

@@ -43,3 +43,16 @@ test "a switch that tripped counts down its wait, and is then marked as ready" {
   expect map_after([:alder_quay], minutes: 38)[5].contains("wait 1 min")
   expect map_after([:alder_quay], minutes: 39)[5].contains("› 849 kW")
 }
+
+test "a storm's next line is marked, and so is each fallen one with its key, and the crew's" {
+  var night = Night.new(2)
+  for _ in 0..300 { _ = night.tick() }
+  night.send_crew(:second)
+  var frame = Frame.new((80, 16))
+  draw(edit frame, night, :old_mill)
+  rows = frame.text().lines().map(line => "{line}")
+  expect rows[4] == "  1 Old Mill  ────a Alder Quay┄┄┄┄b Bellfoot  ┄!!┄c Cockle Bay┄┄┄┄3 Tide Race"
+  expect rows[6] == "                       ┆              [×6]             ┆"
+  expect rows[9] == "  d Dyers Row ┄┄┄┄e Eelmarket     f Foxglove  ┄┄┄┄g Glasshill ┄×7┄h Highspire"
+  expect rows[11] == "       ┆               ┆               ┆               ×5"
+}

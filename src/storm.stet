@@ -37,3 +37,6 @@ pub fn line_falling_at(minute: Int, storm: Storm?) -> Line? {
   strike = try Strike.all.first_where(each => each.minute == minute)
   strike.line_in(try storm)
 }
+
+// The first strike that's still to come.
+pub fn strike_after(minute: Int) -> Strike? { Strike.all.first_where(each => each.minute > minute) }

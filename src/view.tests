@@ -928,3 +928,43 @@ test "either end of the crew's line can be lit, so long as the other is dark" {
 test "the crew can't be sent during a pause" {
   expect after_moves([("22:00", " 5")], storm: 1).app.night.repair is none
 }
+
+fn Player.forecast(self) -> Text { row_of(@app, 20).words().list().join(" ") }
+
+test "the desk forecasts each strike until the last has come" {
+  var player = after_keys("", storm: 1)
+  expect player.forecast() == "The line b–f falls at 22:00."
+  player.press(" ")
+  for (time, forecast) in [
+    ("21:59", "The line b–f falls at 22:00."),
+    ("22:00", "The line e–i falls at 23:30."),
+    ("03:59", "The line b–c falls at 04:00."),
+    ("04:00", ""),
+  ] {
+    player.wait_until(time)
+    expect player.forecast() == forecast
+  }
+
+  expect after_keys(" ").forecast() == ""
+}
+
+test "the desk and the map show the crew for as long as it works" {
+  var player = after_moves(two_lit + [("22:00", "")], storm: 3)
+  expect player.screen().contains("Alder Quay┄×5┄b Bellfoot")
+  player.press("5")
+  for time in ["22:00", "22:19"] {
+    player.wait_until(time)
+    expect player.forecast() == "The line b–f falls at 23:30. Crew on a–b until 22:20."
+    expect player.screen().contains("Alder Quay[×5]b Bellfoot")
+  }
+
+  player.wait_until("22:20")
+  expect player.forecast() == "The line b–f falls at 23:30."
+  expect player.screen().contains("Alder Quay────b Bellfoot")
+}
+
+test "no current is drawn in a fallen line, even between two lit districts" {
+  var player = after_moves([("23:30", "abcgf")], storm: 5)
+  expect player.screen().contains("Foxglove  ┄×6┄g Glasshill")
+  expect player.app.night.grid.lit.size == 5
+}
