@@ -4,8 +4,9 @@ import ./drawing { put_centered }
 import ./palette
 
 const width = 76
+const height = 14
 
-const lines: List<(Text, Text)> = [
+const rules: List<(Text, Text)> = [
   ("", "Tallowmere is dark, and only the Old Mill is turning."),
   ("", "Each lit home earns you a point a minute until 06:00."),
   ("", ""),
@@ -18,17 +19,27 @@ const lines: List<(Text, Text)> = [
   ("", "newest district, and at BLOW half a generator's output."),
 ]
 
-pub fn draw(edit board: Frame) {
-  var card = Frame.new((width, lines.size + 4))
+const storm_rules: List<(Text, Text)> = [
+  ("", "The storm strikes five lines, and !! marks the next. One"),
+  ("", "that falls, such as ×5, carries nothing until it's mended."),
+  ("5-9", "Send your one crew to that line, shown as [×5]. It takes"),
+  ("", "20 minutes, and one end must stay dark all that time."),
+]
+
+pub fn draw(edit board: Frame, is_storm: Bool) {
+  // The storm's rules take the room of the blank lines and the margins.
+  lines = if is_storm { rules.filter(((_, text)) => text != "") + storm_rules } else { rules }
+  var card = Frame.new((width, height))
   inside = width - 2
   card.put(0, 0, "╭{"─".repeat(inside)}╮", palette.muted)
   for row in 1..card.rows - 1 { card.put(0, row, "│{" ".repeat(inside)}│", palette.muted) }
   card.put(0, card.rows - 1, "╰{"─".repeat(inside)}╯", palette.muted)
 
   put_centered(edit card, 0, " LIGHTS BACK BY MORNING ", Style { ..palette.lamplight, bold: true })
+  top = (height - lines.size) / 2
   for i, (keys, text) in lines {
-    card.put(7, i + 2, keys, Style { ..palette.good, bold: true })
-    card.put(13, i + 2, text, palette.plain)
+    card.put(7, top + i, keys, Style { ..palette.good, bold: true })
+    card.put(13, top + i, text, palette.plain)
   }
 
   board.put_frame((board.columns - width) / 2, 2, card)

@@ -54,13 +54,15 @@ pub fn draw_morning(edit frame: Frame, top: Int, night: Night, log: Logbook, bes
   trips = log.events.count(event => event is :tripped(_, _)).with_noun("trip", "trips")
   blown = log.events.count(event => event is :valve_blown(_))
   valves = blown.with_noun("blown valve", "blown valves")
+  lines = log.events.count(event => event is :mended(_)).with_noun("line", "lines")
+  mends = if night.storm is none { "" } else { " {lines} mended." }
   record = match best {
     none => ""
     some(before) if night.score > before => " That's your best night yet!"
     some(before) => " Your best is {before.with_commas()}."
   }
 
-  put_centered(edit frame, top + 3, "{trips} and {valves}.{record}", palette.plain)
+  put_centered(edit frame, top + 3, "{trips} and {valves}.{mends}{record}", palette.plain)
 }
 
 fn outcome(night: Night, log: Logbook) -> Text {

@@ -120,7 +120,7 @@ fn draw_board(edit board: Frame, app: App) {
   match app.phase {
     :briefing => {
       draw_desk(edit board, app)
-      briefing.draw(edit board)
+      briefing.draw(edit board, is_storm: app.night.storm is not none)
     }
     :playing => {
       draw_desk(edit board, app)

@@ -896,7 +896,7 @@ test "the crew keeps the far end of its line dark for 20 minutes, and mending li
   expect player.app.night.grid.lit == [:alder_quay, :bellfoot]
 }
 
-test "there's only one crew" {
+test "there's only one crew, and the morning report counts the lines that it mended" {
   var player = after_moves([("23:30", "")], storm: 1)
   expect player.message() == "The line e–i fell!"
   player.press("5")
@@ -908,6 +908,8 @@ test "there's only one crew" {
   player.press("6")
   player.wait_until("00:10")
   expect player.message() == "The line e–i is mended." and player.app.night.grid.fallen.is_empty()
+  player.wait_until("06:00")
+  expect row_of(player.app, 20) == "0 trips and 0 blown valves. 2 lines mended."
 }
 
 test "a busy crew is the first reason given, even if both ends are live" {
@@ -967,4 +969,30 @@ test "no current is drawn in a fallen line, even between two lit districts" {
   var player = after_moves([("23:30", "abcgf")], storm: 5)
   expect player.screen().contains("Foxglove  ┄×6┄g Glasshill")
   expect player.app.night.grid.lit.size == 5
+}
+
+test "a mend that isn't done by dawn doesn't count, and the calm night's report has no count" {
+  (storm, time, line) = each(
+    (some(Storm(1)), "05:40", "0 trips and 0 blown valves. 1 line mended."),
+    (some(Storm(1)), "05:41", "0 trips and 0 blown valves. 0 lines mended."),
+    (none, "05:40", "0 trips and 0 blown valves."),
+  )
+  expect row_of(after_moves([(time, "5"), ("06:00", "")], storm).app, 20) == line
+}
+
+test "only a storm's briefing explains strikes and the crew, and its card is whole" {
+  var player = after_keys("")
+  expect not player.screen().contains("crew")
+  player.press("s")
+  card = player.screen().lines()[2..16].map(row => "{row.trim()}")
+  expect card[0].starts_with("╭─") and card[13] == "╰{"─".repeat(74)}╯"
+  expect card[1..13].all(row => row.starts_with("│ ") and row.ends_with(" │"))
+  for words in [
+    "Tallowmere is dark",
+    "strikes five lines",
+    "5-9   Send your one crew",
+    "stay dark",
+  ] {
+    expect card.any(row => row.contains(words))
+  }
 }
