@@ -3,9 +3,10 @@ import ./city { District, Plant }
 import ./generator { Generator, Nudge }
 import ./hours { night_minutes }
 import ./load { morning_rush }
-import ./needle { zone_of }
+import ./needle { dial_end, zone_of }
 import ./news { News, time_of_day }
 import ./night { Night, after_one_tick }
+import ./storm { Strike, line_falling_at }
 
 // The moment to close a switch is given away only while fewer districts than this are lit. After
 // that, judging it is the game.
@@ -57,9 +58,9 @@ fn warning_for(night: Night, selected: Plant) -> Warning? {
   }
 
   // "It will hold" is a promise, and a switch is only given up to save a trip.
-  claim if result is some(:holding) { stays_lit(night, 30) }
+  claim if result is some(:holding) { holds_for(night, 30) }
   claim if result is some(:shed(newest)) {
-    not stays_lit(night, 30) and night.grid.lit.last() == newest
+    not holds_for(night, 30) and night.grid.lit.last() == newest
   }
 
   // It doesn't give up on the throttles while one of them would help.
@@ -110,11 +111,14 @@ fn throttle_change(night: Night, plant: Plant, nudge: Nudge) -> Int {
   next.generator(plant).throttle - night.generator(plant).throttle
 }
 
-// With no key pressed, no district goes dark in the next `minutes`, or by dawn if that's sooner.
-spec fn stays_lit(night: Night, minutes: Int) -> Bool {
+// With no key pressed, nothing trips in the next `minutes`, or by dawn if that's sooner, and only a
+// strike darkens anything.
+spec fn holds_for(night: Night, minutes: Int) -> Bool {
   if minutes <= 0 or night.is_over() { return true }
   next = after_one_tick(night)
-  next.grid.lit == night.grid.lit and stays_lit(next, minutes - 1)
+  next.needle > -dial_end
+    and (next.grid.lit == night.grid.lit or line_falling_at(next.minute, night.storm) is not none)
+    and holds_for(next, minutes - 1)
 }
 
 fn wording_of(warning: Warning, night: Night) -> Text {
@@ -160,11 +164,24 @@ fn general_advice(night: Night) -> Text {
     "The kettles are going on. Keep up with them until {time_of_day(night_minutes)}."
   } else if night.supply() == night.capacity() {
     "Your generators are flat out. Let the surges fade, or bring in another."
+  } else if ready_districts(night).is_empty() {
+    match strike_to_mend(night) {
+      some(strike) => "Press {strike.key} to send the crew."
+      none => "Nothing to close yet."
+    }
   } else if night.generators.any(each => can_throttle(each, :up)) {
     "Throttle up, and close a switch marked › as the needle swings high."
   } else {
     "Close a switch marked › as the needle swings high."
   }
+}
+
+// The first strike whose key would send the crew to a line with one lit end.
+fn strike_to_mend(night: Night) -> Strike? {
+  if night.repair is not none { return none }
+  Strike.all.first_where(strike => {
+    night.line_needing_crew(strike) is some(line) and night.grid.lit_ends(line) == 1
+  })
 }
 
 fn ready_districts(night: Night) -> List<District> {
@@ -179,12 +196,12 @@ fn would_hold(night: Night, district: District) -> Bool {
 
 // Plays ahead on a copy, with no key pressed.
 fn is_trip_coming(night: Night) -> Bool {
-  claim result == not stays_lit(night, minutes_to_look_ahead)
+  claim result == not holds_for(night, minutes_to_look_ahead)
 
   var future = copy night
   for minute in 0..minutes_to_look_ahead {
-    invariant stays_lit(night, minutes_to_look_ahead)
-      == stays_lit(future, minutes_to_look_ahead - minute)
+    invariant holds_for(night, minutes_to_look_ahead)
+      == holds_for(future, minutes_to_look_ahead - minute)
 
     if future.is_over() { break }
     if future.tick().any(event => event is :tripped(_, _)) { return true }

@@ -104,3 +104,40 @@ test "a generator that power has reached is pointed out" {
   night = night_with([:alder_quay, :bellfoot, :cockle_bay])
   expect for_player(night, :old_mill).text == "Power has reached Tide Race. Press 3 to start it."
 }
+
+fn run_until(edit night: Night, minute: Int) {
+  while night.minute < minute { _ = night.tick() }
+}
+
+test "the look ahead sees the trip that follows when a strike cuts off a generator" {
+  storm = each(1, 5)
+  var night = Night.new(storm)
+  for _ in 0..20 { night.nudge_throttle(:old_mill, :up) }
+  for (minute, district) in [(20, District.alder_quay), (45, :eelmarket), (70, :dyers_row)] {
+    run_until(edit night, minute)
+    night.close_switch(district)
+  }
+
+  night.start_generator(:gasworks)
+  run_until(edit night, 80)
+  for _ in 0..7 { night.nudge_throttle(:old_mill, :down) }
+  run_until(edit night, 90)
+  for _ in 0..10 { night.nudge_throttle(:gasworks, :up) }
+  run_until(edit night, 110)
+  night.close_switch(:inkwell)
+  for _ in 0..10 { night.nudge_throttle(:gasworks, :up) }
+  expect is_trip_coming(night) == (storm == 5)
+}
+
+test "the crew isn't sent to a line whose ends are both dark, or both lit" {
+  // By 01:00, storm 2 has brought down g–k, b–f and g–h.
+  var night = Night.new(2)
+  run_until(edit night, 300)
+  expect strike_to_mend(night) is none
+  for district in [District.alder_quay, :bellfoot] { night.close_switch(district) }
+  expect strike_to_mend(night) == :second
+  for district in [District.cockle_bay, :glasshill] { night.close_switch(district) }
+  expect strike_to_mend(night) == :first
+  for district in [District.foxglove, :juniper, :kiln_end] { night.close_switch(district) }
+  expect strike_to_mend(night) == :third
+}

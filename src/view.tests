@@ -996,3 +996,29 @@ test "only a storm's briefing explains strikes and the crew, and its card is who
     expect card.any(row => row.contains(words))
   }
 }
+
+test "with no switch marked, the coach gives the lowest key whose line has one lit end" {
+  var player = after_moves([("20:00", full), ("20:20", "a"), ("20:35", down.repeat(16))], storm: 9)
+  player.expect_coach("03:59", "03:59", "Now! Press e to light Eelmarket.")
+  player.expect_coach("04:00", "04:00", "Press 8 to send the crew.")
+  player.press("8")
+  player.expect_coach("04:00", "04:19", "Nothing to close yet.")
+  player.wait_until("04:20")
+  expect player.coach().contains("a switch marked ›")
+}
+
+test "on the calm night too, the coach doesn't speak of a marked switch while there's none" {
+  var player = after_moves([("20:00", "a"), ("20:30", up.repeat(5))])
+  player.expect_coach("20:30", "20:38", "Nothing to close yet.")
+  player.wait_until("20:39")
+  expect player.coach().contains("a switch marked ›")
+}
+
+test "a strike that sheds the load in time is no trip, so the coach says that it will hold" {
+  moves: List<Move> = [("21:25", full), ("21:45", "a"), ("21:56", "b"), ("21:59", "")]
+  expect after_moves(moves).coach().starts_with("No power to spare! Press Shift+B")
+  var player = after_moves(moves, storm: 3)
+  expect player.coach() == "No power to spare, but it will hold. Close nothing yet."
+  player.wait_until("22:29")
+  expect player.app.night.grid.lit == [:alder_quay] and not player.screen().contains("wait")
+}
