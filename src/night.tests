@@ -232,7 +232,14 @@ test "a minute's events end with a strike, after a trip, a mend and a generator 
     == [:warmed_up(:gasworks), :mended(:b_f), :tripped(:bellfoot, 0), :fell(:e_i, 0)]
 }
 
-type Step = close(District) | open(District) | start(Plant) | throttle(Plant, Notch) | wait(Pause)
+type Step =
+  | close(District)
+  | open(District)
+  | start(Plant)
+  | throttle(Plant, Notch)
+  | send_crew(Strike)
+  | wait(Pause)
+
 type Notch = Int where 0 <= it <= 20
 type Pause = Int where 1 <= it <= 40
 
@@ -251,12 +258,12 @@ test "the city has just the lines on its map" {
 }
 
 // Which of these closed switches the mill's power gets to, in the order given.
-fn powered(closed: [District]) -> List<District> {
+fn powered(closed: [District], down: [Text]) -> List<District> {
   var reached = closed.filter(district => district.key == 'a')
   for _ in closed {
     reached = closed.filter(to => {
       reached.has(to) or reached.any(from => lines.any(line => {
-        line == "{from.key}{to.key}" or line == "{to.key}{from.key}"
+        not down.has(line) and (line == "{from.key}{to.key}" or line == "{to.key}{from.key}")
       }))
     })
   }
@@ -264,10 +271,12 @@ fn powered(closed: [District]) -> List<District> {
   reached
 }
 
-test "the lights, the waits and the score agree with a plain list of switches" (
-  head_start: Size,
-  steps: List<Step>,
-) {
+fn has_both_ends(closed: [District], line: Str) -> Bool {
+  line.char_list().all(key => closed.any(district => district.key == key))
+}
+
+// Plays the steps from the minute `start`, on a night and on plain lists of switches and lines.
+fn compare_with_lists(storm: Storm?, start: Int, head_start: Size, steps: [Step]) {
   // Random switches are mostly refused, so begin with part of the city connected.
   order: List<District> = [
     :alder_quay,
@@ -282,22 +291,37 @@ test "the lights, the waits and the score agree with a plain list of switches" (
     :kiln_end,
     :highspire,
   ]
-  var closed = copy order.first_items(head_start % 12), score = 0
-  var waits = List.filled(District.all.size, 0)
-  var night = night_with(closed)
-  for step in steps {
+  opening: List<Step> = List.filled(start, Step.wait(1))
+    + order.first_items(head_start % 12).map(district => Step.close(district))
+  var closed = List<District>(), waits = List.filled(District.all.size, 0), score = 0
+  var down = List<Text>(), crew: Text? = none, work_left = 0
+  var night = Night.new(storm)
+  for step in opening + steps {
     match step {
       :close(district) => if not closed.has(district) {
-        if waits[Int(district)] == 0 { closed = powered(closed + [district]) }
+        is_unsafe = crew is some(line) and has_both_ends(closed + [district], line)
+        if waits[Int(district)] == 0 and not is_unsafe {
+          closed = powered(closed + [district], down)
+        }
+
         night.close_switch(district) catch _ {}
       }
       :open(district) => {
-        closed = powered(closed.filter(each => each != district))
+        closed = powered(closed.filter(each => each != district), down)
         night.open_switch(district)
       }
       :start(plant) => night.start_generator(plant) catch _ {}
       :throttle(plant, notch) => if night.generator(plant).state is not :off {
         night.set_throttle(plant, notch * 5)
+      }
+      :send_crew(strike) => {
+        line = storm.map(number => struck_line(number, Int(strike))) else "none"
+        if crew is none and down.has(line) and not has_both_ends(closed, line) {
+          crew = line
+          work_left = 20
+        }
+
+        night.send_crew(strike) catch _ {}
       }
       :wait(minutes) => for _ in 0..min(minutes, night_minutes - night.minute) {
         _ = night.tick()
@@ -305,14 +329,40 @@ test "the lights, the waits and the score agree with a plain list of switches" (
         if night.needle == -1000 {
           newest = closed.pop() else panic("the needle fell on a dark city")
           waits[Int(newest)] = 30
-          closed = powered(closed)
+          closed = powered(closed, down)
         }
 
+        if storm is some(number) and [120, 210, 300, 390, 480].find(night.minute) is some(strike) {
+          down.push(struck_line(number, strike))
+          closed = powered(closed, down)
+        }
+
+        work_left -= 1
+        if work_left == 0 and crew.take() is some(mended) { down.retain(line => line != mended) }
         score += closed.sum(district => district.households)
       }
     }
 
     expect night.grid.lit == closed and night.score == score
     expect District.all.map(district => night.minutes_to_reset(district)) == waits
+    expect night.grid.fallen.map(line => keys_of(line)) == down
+    expect night.repair.map(repair => keys_of(repair.line)) == crew
   }
+}
+
+test "the lights, the waits and the score agree with a plain list of switches" (
+  head_start: Size,
+  steps: List<Step>,
+) {
+  compare_with_lists(storm: none, start: 0, head_start, steps)
+}
+
+// Districts that are lit with no power behind them soon trip, so begin just before a strike.
+test "in a storm, the fallen lines and the crew agree with plain lists too" (
+  storm: Storm,
+  strike: Strike,
+  head_start: Size,
+  steps: List<Step>,
+) {
+  compare_with_lists(storm, start: strike.minute - 1, head_start, steps)
 }

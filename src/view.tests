@@ -364,6 +364,17 @@ test "words can be read and the scenery can be seen, in any palette or under any
   expect player.invisible_text(palette) == []
 }
 
+test "a storm's marks, forecast and briefing can be read in any palette too" {
+  palette = each(ColorSupport.ansi16, :ansi256, :true_color)
+  var player = after_moves([("01:00", "6")], storm: 2)
+  expect player.invisible_text(palette) == []
+  player.wait_until("05:59")
+  player.press("5")
+  expect player.invisible_text(palette) == []
+  player.press("?")
+  expect player.invisible_text(palette) == []
+}
+
 test "with no colors, the selected generator still stands out" {
   (keys, title) = each((" ", "Old Mill"), (" aed2", "Gasworks"))
   var player = after_keys(keys)
@@ -371,16 +382,20 @@ test "with no colors, the selected generator still stands out" {
   expect plates.map(run => "{run.text.trim()}") == [title]
 }
 
-// The news, the dial, the throttle, the coach, each cell of the timeline and each tile of the map.
+// The news, the dial, the forecast, the throttle, the coach, each cell of the timeline, each tile
+// of the map, and each gap between two tiles.
 fn parts_of(board: Frame) -> List<Frame> {
   var places: List<(Int, Int, Int, Int)> = [
     (0, 16, 80, 1),
     (0, 17, 80, 2),
+    (0, 20, 80, 1),
     (0, 21, 80, 1),
     (0, 22, 80, 1),
   ]
   for column in 2..77 { places.push((column, 1, 1, 1)) }
   for i in 0..15 { places.push((2 + i % 5 * 16, 2 + i / 5 * 5, 12, 4)) }
+  for i in 0..12 { places.push((14 + i % 4 * 16, 4 + i / 4 * 5, 4, 1)) }
+  for i in 0..10 { places.push((6 + i % 5 * 16, 6 + i / 5 * 5, 4, 1)) }
   rows = board.runs()
   places.map(((left, top, columns, height)) => {
     var part = Frame.new((columns, height))
@@ -396,13 +411,16 @@ fn uncolored(frame: Frame) -> Text {
 }
 
 test "whatever looks the same without color looks the same with it" {
-  seed = each(0..8)
-  var app = App.new(), rng = random.new(seed), looks = Map<Text, List<List<tui.Run>>>()
+  seed = each(0..17)
+  var app = App.new(storm: Storm.of(seed - 7))
+  var rng = random.new(seed)
+  var looks = Map<Text, List<List<tui.Run>>>()
   app.resume()
   while not app.night.is_over() {
     app.obey(:throttle(if rng.below(3) == 0 { :down } else { :up }))
     app.obey(:select(Plant.all[rng.below(4)]))
     app.obey(:close(District.all[rng.below(11)]))
+    if app.night.minute % 40 == 0 { app.obey(:send_crew(Strike.all[app.night.minute / 40 % 5])) }
     app.tick()
 
     var board = Frame.new((80, 24))
@@ -417,9 +435,15 @@ type Burst { keys: List<u8>, minutes: Minutes }
 type Minutes = Int where 0 <= it <= 15
 
 test "whatever is typed, the screen shows the score, the needle and the news" (
+  storm: Storm,
   bursts: List<Burst>,
 ) {
-  var player = after_keys(" {up.repeat(10)}")
+  var player = if each(false, true) {
+    after_moves([("21:55", up.repeat(10))], storm)
+  } else {
+    after_keys(" {up.repeat(10)}")
+  }
+
   for burst in bursts.first_items(8) {
     for choice in burst.keys.first_items(8) {
       events = player.session.active_events()
@@ -573,6 +597,10 @@ fn erratic_commands(night: Night, edit rng: random.Rng) -> List<app.Command> {
     commands.push(:close(District.all[rng.below(11)]))
   }
 
+  if night.storm is not none and rng.below(8) == 0 {
+    commands.push(:send_crew(Strike.all[rng.below(5)]))
+  }
+
   if rng.below(5) == 0 {
     is_down = rng.below(if night.needle > 600 { 2 } else { 8 }) == 0
     commands.grow_by(rng.below(25), :throttle(if is_down { :down } else { :up }))
@@ -602,8 +630,11 @@ fn running_throttles(night: Night) -> Int {
   night.generators.sum(each => if each.state is :running { each.throttle } else { 0 })
 }
 
-test "doing as a warning says moves a running generator's throttle that way" (seed: u16) {
-  var app = App.new(), rng = random.new(seed)
+test "doing as a warning says moves a running generator's throttle that way" (
+  seed: u16,
+  storm: Storm,
+) {
+  var app = App.new(each(none, some(storm))), rng = random.new(seed)
   app.resume()
   while not app.night.is_over() {
     for command in erratic_commands(app.night, edit rng) { app.obey(command) }
@@ -639,6 +670,28 @@ test "when the coach says that it will hold, nothing trips for 30 minutes" {
         var idle = copy app
         for _ in 0..30 { idle.tick() }
         expect idle.night.grid.lit == app.night.grid.lit
+      }
+
+      app.tick()
+    }
+  }
+
+  expect promises > 0
+}
+
+test "in a storm too, nothing trips for 30 minutes after the coach says that it will hold" {
+  var promises = 0
+  for storm in 1..=9 {
+    var app = App.new(storm), rng = random.new(storm)
+    app.resume()
+    while not app.night.is_over() {
+      for command in erratic_commands(app.night, edit rng) { app.obey(command) }
+      if app.night.needle <= -600 and row_of(app, 22).contains("it will hold") {
+        promises += 1
+        var idle = copy app.night
+        for _ in 0..min(30, night_minutes - idle.minute) {
+          expect not idle.tick().any(event => event is :tripped(_, _))
+        }
       }
 
       app.tick()
@@ -740,6 +793,18 @@ fn is_true_of(night: Night, line: Str) -> Bool {
       return wait > 0 and line.ends_with("resets at {time_of_day(night.minute + wait)}.")
     }
 
+    if line.starts_with("The line to {title}") {
+      return not night.grid.reaches(district) and night.grid.fallen.any(each => {
+        night.grid.lit.any(other => each.joins(district, other))
+      })
+    }
+
+    if line.starts_with("The crew is working beside {title}") {
+      repair = night.repair else return false
+      return night.grid.lit.any(other => repair.line.joins(district, other))
+        and line.ends_with("until {time_of_day(repair.done_at)}.")
+    }
+
     if line.contains("until {title} is lit") or line.starts_with("{title} is already dark") {
       return not night.grid.is_lit(district)
     }
@@ -749,14 +814,24 @@ fn is_true_of(night: Night, line: Str) -> Bool {
     if line.starts_with("{generator.plant.title} is running") { return generator.state is :running }
   }
 
+  if line.starts_with("The crew is busy") {
+    return night.repair is some(repair) and line.ends_with("until {time_of_day(repair.done_at)}.")
+  }
+
+  if line.starts_with("Both ends are live") {
+    return night.grid.lit.count(district => line.contains(district.title)) == 2
+  }
+
   // Any other message has to tell of the past.
-  line == "" or line.contains(" tripped") or line.contains("blew its valve")
+  line == ""
+    or [" tripped", "blew its valve", " fell", " is mended"].any(words => line.contains(words))
 }
 
 test "the message on the screen stays true, whatever is switched and however time passes" (
   seed: u16,
+  storm: Storm,
 ) {
-  var app = App.new(), rng = random.new(seed)
+  var app = App.new(each(none, some(storm))), rng = random.new(seed)
   app.resume()
   while app.phase is :playing {
     expect is_true_of(app.night, row_of(app, 16))
