@@ -10,6 +10,7 @@ import ./map
 import ./news
 import ./night { Night }
 import ./report { Logbook }
+import ./storm { Storm, Strike }
 
 const route: [District; 11] = [
   :alder_quay,
@@ -28,11 +29,11 @@ const route: [District; 11] = [
 data Outcome { score: Int, lit_at_dawn: Size, mishaps: Size }
 
 // `act` gets a turn once in each `pause` minutes.
-fn play(pause: Int, act: fn(edit Night)) -> Outcome {
-  var night = Night.new(), mishaps: Size = 0
+fn play(pause: Int, act: fn(edit Night), storm: Storm? = none) -> Outcome {
+  var night = Night.new(storm), mishaps: Size = 0
   while not night.is_over() {
     if night.minute % pause == 0 { act(edit night) }
-    mishaps += night.tick().count(event => event is not :warmed_up(_))
+    mishaps += night.tick().count(event => event is :tripped(_, _) | :valve_blown(_))
   }
 
   Outcome { score: night.score, lit_at_dawn: night.grid.lit.size, mishaps }
@@ -57,8 +58,11 @@ fn aim_for(edit night: Night, power: Int) {
 // Throttles up, and closes the next switch once the needle gets to `cue`. With nothing left that
 // the generators could carry, it holds the needle level.
 fn follow_route(edit night: Night, cue: Int) {
+  work_toward(edit night, route.first_where(district => not night.grid.is_lit(district)), cue)
+}
+
+fn work_toward(edit night: Night, next: District?, cue: Int) {
   start_generators(edit night)
-  next = route.first_where(district => not night.grid.is_lit(district))
   if next is some(district)
       and night.demand() + night.load(district).draw(night.minute) * 7 / 10 < night.capacity() {
     if night.needle >= cue {
@@ -84,10 +88,58 @@ test "closing switches without waiting for the needle loses most of the night" {
   expect hasty.score * 2 < patient_player(500).score
 }
 
-fn masher(seed: Int) -> Outcome {
+// How to play one storm. `keys` ranks the switches, and `opening` is a switch to open at a certain
+// minute, to shed load or to let the crew onto a line that's live at both ends.
+data Plan { keys: Text, cue: Int, opening: (Int, District)? = none }
+
+// Sends the crew wherever it can go, and takes the plan's first switch that's marked ›.
+fn storm_player(storm: Storm, plan: Plan) -> Outcome {
+  order = plan.keys.char_list().flat_map(key => District.all.filter(each => each.key == key))
+  play(3, storm: storm, act: (edit night) => {
+    if plan.opening is some((minute, district)) and minute == night.minute {
+      night.open_switch(district)
+    }
+
+    for strike in Strike.all {
+      night.send_crew(strike) catch _ {}
+    }
+
+    work_toward(edit night, order.first_where(district => night.is_ready(district)), plan.cue)
+  })
+}
+
+// A search over random plans found these.
+table winning_plan(storm: Storm) -> Plan {
+  1 => Plan { keys: "akdehbgcijf", cue: 200 }
+  2 => Plan { keys: "acdjebkghif", cue: 200 }
+  3 => Plan { keys: "abgkehdcijf", cue: 300 }
+  4 => Plan { keys: "acedgbkjfhi", cue: 500 }
+  5 => Plan { keys: "abekhdgcfji", cue: 300 }
+  6 => Plan { keys: "adckefgbhji", cue: 600 }
+  7 => Plan { keys: "agdecfkbhji", cue: 400 }
+  8 => Plan { keys: "aedcibhkgjf", cue: 200, opening: (420, :highspire) }
+  9 => Plan { keys: "akedcghfjbi", cue: 100, opening: (420, :bellfoot) }
+}
+
+test "the whole city can be lit by morning in every storm" {
+  storm = each(1..=9)
+  expect storm_player(storm, winning_plan(storm)).lit_at_dawn == 11
+}
+
+test "mashing keys does worse in every storm" {
+  storm = each(1..=9)
+  planned = storm_player(storm, winning_plan(storm)).score
+  for seed in 0..30 { expect masher(seed, storm).score < planned }
+}
+
+fn masher(seed: Int, storm: Storm? = none) -> Outcome {
   var rng = random.new(seed)
-  play(1, (edit night) => {
+  play(1, storm: storm, act: (edit night) => {
     start_generators(edit night)
+    if storm is not none {
+      night.send_crew(Strike.all[rng.below(5)]) catch _ {}
+    }
+
     aim_for(edit night, night.capacity())
     night.close_switch(District.all[rng.below(11)]) catch _ {}
   })

@@ -1097,3 +1097,57 @@ test "a strike that sheds the load in time is no trip, so the coach says that it
   player.wait_until("22:29")
   expect player.app.night.grid.lit == [:alder_quay] and not player.screen().contains("wait")
 }
+
+// Plays until `time`, lighting each of these districts once the needle is high and there's the
+// capacity for it. Otherwise it holds the needle level.
+fn Player.light_by(edit self, time: Str, districts: [District]) {
+  while time_of_day(@app.night.minute) != time {
+    night = copy @app.night
+    var power = night.demand() - night.needle * night.capacity() / 10_000
+    if districts.first_where(each => not night.grid.is_lit(each)) is some(next)
+        and night.is_ready(next)
+        and night.demand() + night.load(next).draw(night.minute) * 7 / 10 < night.capacity() {
+      power = night.capacity()
+      if night.needle >= 500 { @app.obey(:close(next)) }
+    }
+
+    for plant in Plant.all.filter(each => each is :old_mill or night.grid.is_lit(each.district)) {
+      @app.obey(:select(plant))
+      is_short = night.generator(plant).throttle < power * 100 / night.capacity()
+      for _ in 0..2 {
+        @app.obey(:throttle(if is_short { :up } else { :down }))
+      }
+    }
+
+    @app.tick()
+  }
+}
+
+test "a line that's live at both ends is mended by opening one, and then carries a loop" {
+  route: List<District> = [
+    :alder_quay,
+    :eelmarket,
+    :dyers_row,
+    :bellfoot,
+    :cockle_bay,
+    :glasshill,
+    :foxglove,
+  ]
+  var player = after_keys(" ", storm: 1)
+  player.light_by("02:50", route)
+  expect player.app.night.grid.lit == route
+  player.press("5")
+  expect player.message() == "Both ends are live. Open Bellfoot or Foxglove first."
+  player.press("F")
+  expect player.message() == ""
+  player.press("5")
+  for minute in 411..=430 {
+    player.press("f")
+    expect player.message() == "The crew is working beside Foxglove until 03:10."
+    expect player.app.night.grid.is_lit(:glasshill) and not player.figures(:foxglove).contains("›")
+    player.light_by(time_of_day(minute), route)
+  }
+
+  player.light_by("04:00", route)
+  expect player.message() == "The line b–c fell!" and player.app.night.grid.lit == route
+}
