@@ -69,9 +69,34 @@ pub fn Grid.close(edit self, district: District) {
 
 // Any opened district is dark, the rest keep their order, and each that can still be fed is lit.
 pub spec fn Grid.is_what_remains_of(self, before: Grid, opened: District?) -> Bool {
-  @lit == before.lit.filter(each => @flow.has(each)) and every district in before.lit {
-    @lit.has(district) == (opened != district and is_fed_by(@lit, district, @fallen))
+  not (opened is some(district) and @lit.has(district))
+    and @lit == before.lit.filter(each => @flow.has(each))
+    and every other in before.lit {
+      if opened != other and is_fed_by(@lit, other, @fallen) { @lit.has(other) }
+    }
+}
+
+// A trip and then a strike leave just what they would if they came together.
+pub proof fn losses_add_up(first: Grid, second: Grid, third: Grid, opened: District?) {
+  require second.is_what_remains_of(first, opened)
+    and third.is_what_remains_of(second, opened: none)
+  require every line in second.fallen { third.fallen.has(line) }
+  claim third.is_what_remains_of(first, opened)
+
+  prove every each in third.lit { second.lit.has(each) }
+  prove every each in first.lit {
+    if is_fed_by(third.lit, each, third.fallen) { is_fed_by(second.lit, each, second.fallen) }
   }
+
+  filters_nest(first.lit, second.flow, third.flow)
+}
+
+proof fn filters_nest(districts: [District], wide: [District], narrow: [District]) {
+  require every each in narrow { wide.has(each) }
+  claim districts.filter(each => wide.has(each)).filter(each => narrow.has(each))
+    == districts.filter(each => narrow.has(each))
+
+  if not districts.is_empty() { filters_nest(districts[..districts.size - 1], wide, narrow) }
 }
 
 pub spec fn Grid.is_after_opening(self, before: Grid, opened: District) -> Bool {

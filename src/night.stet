@@ -3,7 +3,7 @@ must not panic
 
 import ./city { District, Line, Plant, total_households }
 import ./generator { Generator, Nudge, rating_of }
-import ./grid { Grid, is_fed_by }
+import ./grid { Grid, is_fed_by, losses_add_up }
 import ./hours { Minute, night_minutes }
 import ./load { Load, usual_load }
 import ./needle { Needle, dial_end, swing }
@@ -387,11 +387,17 @@ pub fn Night.tick(edit self) -> List<Event> {
     each.output <= (old @generators)[i].output + rating_of(each.plant).ramp
   }
 
+  needle = @swung_needle()
+  prove needle == swung
   if @finish_repair() is some(line) { events.push(:mended(line)) }
-  @needle = @swung_needle()
-  if @needle == -dial_end { events.push(@trip_newest()) }
-  if @needle == dial_end { events.push(@blow_valve()) }
-  if line_falling_at(@minute + 1, @storm) is some(line) { events.push(@fell(line)) }
+  if @move_needle(needle) is some(mishap) { events.push(mishap) }
+  if line_falling_at(@minute + 1, @storm) is some(line) {
+    spec before_strike = @grid
+    events.push(@fell(line))
+    proof if @needle == -dial_end {
+      losses_add_up(old @grid, before_strike, @grid, (old @grid).lit.last())
+    }
+  }
 
   points = @lit_households()
   tick_loads(edit @loads, @grid, @minute)
@@ -443,11 +449,50 @@ fn tick_loads(edit loads: List<Load>, grid: Grid, minute: Minute) {
 
 // Returns the line that's mended in this minute. One of its ends is dark, so no light changes.
 fn Night.finish_repair(edit self) -> Line? {
+  claim result == if (old @repair)?.done_at == @minute + 1 { (old @repair)?.line } else { none }
+  claim @repair == if result is none { old @repair } else { none }
+  claim @grid.lit == (old @grid).lit
+  claim every line: Line {
+    @grid.fallen.has(line) == ((old @grid).fallen.has(line) and result != line)
+  }
+
   repair = try @repair
   if repair.done_at > @minute + 1 { return none }
   @grid.mend(repair.line)
   @repair = none
   repair.line
+}
+
+// Returns the trip or the blown valve, if the needle gets to an end.
+fn Night.move_needle(edit self, swung: Needle) -> Event? {
+  proved require swung > -dial_end or not @grid.lit.is_empty()
+  claim @needle == if swung == dial_end { 0 } else { swung }
+  claim (result is some(:tripped(_, _))) == (swung == -dial_end)
+  claim (result is some(:valve_blown(_))) == (swung == dial_end)
+  claim (result is none) == (-dial_end < swung < dial_end)
+  claim if swung == -dial_end {
+    (old @grid).lit.last() is some(newest)
+      and @grid.is_after_opening(old @grid, newest)
+      and @resets_at == (old @resets_at).with_item_at(Int(newest), @minute + 1 + reset_minutes)
+  } else {
+    @grid == old @grid and @resets_at == old @resets_at
+  }
+
+  claim every i, each in @generators {
+    before = (old @generators)[i]
+    if result == some(:valve_blown(each.plant)) {
+      each.state == before.state
+        and each.output == before.output / 2
+        and every other in old @generators { other.output <= before.output }
+    } else {
+      each == before or swung == -dial_end and @cuts_off(each.plant)
+    }
+  }
+
+  @needle = swung
+  if @needle == -dial_end { return @trip_newest() }
+  if @needle == dial_end { return @blow_valve() }
+  none
 }
 
 fn Night.trip_newest(edit self) -> Event {
@@ -468,6 +513,15 @@ fn Night.trip_newest(edit self) -> Event {
 }
 
 fn Night.fell(edit self, line: Line) -> Event {
+  claim result is :fell(fallen, darkened)
+    and fallen == line
+    and darkened == (old @grid).lit.size - @grid.lit.size
+  claim @grid.fallen == (old @grid).fallen + [line]
+    and @grid.is_what_remains_of(old @grid, opened: none)
+  claim every i, each in @generators {
+    if @cuts_off(each.plant) { each.output == 0 } else { each == (old @generators)[i] }
+  }
+
   lit_before = @grid.lit.size
   @grid.fell(line)
   stop_cut_off(edit @generators, @grid)
