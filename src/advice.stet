@@ -178,10 +178,26 @@ fn general_advice(night: Night) -> Text {
 
 // The first strike whose key would send the crew to a line with one lit end.
 fn strike_to_mend(night: Night) -> Strike? {
+  claim if result is some(strike) { sends_crew_beside_light(night, strike) }
+  claim every strike: Strike {
+    if sends_crew_beside_light(night, strike) {
+      result is some(chosen) and chosen.key <= strike.key
+    }
+  }
+
   if night.repair is not none { return none }
   Strike.all.first_where(strike => {
     night.line_needing_crew(strike) is some(line) and night.grid.lit_ends(line) == 1
   })
+}
+
+// Whether one press of this strike's key would put the crew on a line with one lit end.
+fn sends_crew_beside_light(night: Night, strike: Strike) -> Bool {
+  var next = copy night
+  next.send_crew(strike) catch _ { return false }
+  next.repair != night.repair
+    and next.repair is some(repair)
+    and night.grid.is_lit(repair.line.from) != night.grid.is_lit(repair.line.to)
 }
 
 fn ready_districts(night: Night) -> List<District> {

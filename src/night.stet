@@ -61,6 +61,10 @@ pub type Night {
   claim every each in @generators {
     each.plant is :old_mill or each.state is :off or @grid.lit.has(each.plant.district)
   }
+  // No line is down without a key that sends the crew to it, so none is on the calm night.
+  claim every line in @grid.fallen {
+    @storm is some(storm) and any strike: Strike { strike.line_in(storm) == line }
+  }
   // The line that the crew is on is down, and never has both ends lit.
   claim if @repair is some(repair) {
     @grid.fallen.has(repair.line)
@@ -513,6 +517,7 @@ fn Night.trip_newest(edit self) -> Event {
 }
 
 fn Night.fell(edit self, line: Line) -> Event {
+  proved require @storm is some(storm) and any strike: Strike { strike.line_in(storm) == line }
   claim result is :fell(fallen, darkened)
     and fallen == line
     and darkened == (old @grid).lit.size - @grid.lit.size
