@@ -12,7 +12,7 @@ import ./view
 
 // Lights Back by Morning: reconnect a city after a blackout.
 data Options {
-  storm: Storm?,  // begin with storm N, from 1 to 9
+  storm: Storm?,  // begin with storm N
 }
 
 Options is cli.Cli { storm as "--storm N" }

@@ -33,7 +33,9 @@ fn main() {
   terminal.add(" a".bytes)
   wait_for(terminal, edit screen, "400 of 13,200 homes lit")
   wait_for(terminal, edit screen, "Alder Quay tripped!")
-  terminal.add("qq".bytes)
+  terminal.add("qs".bytes)
+  wait_for(terminal, edit screen, "The line b–f falls at 22:00.")
+  terminal.add("q".bytes)
 
   // Read to the end, since it can't end while the terminal's buffer is full.
   while tasks.limit_waits(10s, () => terminal.next()) is not none {}
