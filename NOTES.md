@@ -1,8 +1,7 @@
 # Notes
 
 ## Open questions
-- When does a storm's refusal of a switch stop being true? "The crew is working beside Foxglove…" and "The line to Foxglove is down." each go once the lit district across the line goes dark, as that's no longer why the switch can't close. But the crew is still there and the line is still down, so they could stay instead.
-- Should the coach still say "Press 5 to send the crew." after 05:40, when the mend can't be done by dawn? For now it does, and the desk gives a time such as 06:10.
+- What should a booking do when its line falls with both ends still lit, as in a loop? The crew can't go (rule 11), and a booking darkens nothing (rule 13). For now it waits, with only the map's mark to say so, and the crew starts the moment that an end goes dark. So a switch that's opened just to shed load can then be refused for 20 minutes. The booking could lapse instead.
 
 ## Rules that must always hold
 1. A district is lit only while whole, closed lines connect it to the mill, which is always running.
@@ -17,6 +16,8 @@
 10. A refusal is on the screen only while its reason is true.
 11. The line that the crew is on never has both ends lit.
 12. On the calm night, the same keys give the same score as they did before there were storms.
+13. A booking lights nothing and darkens nothing, and no switch is refused for it before the crew starts work.
+14. The crew works only on a fallen line that I sent it to or booked it for, one at a time, and each mend takes exactly 20 ticks.
 
 ## Other rules
 - There's one grid, with one needle and no islands. The Old Mill never stops, and any other generator stops if it loses its path to the mill. So opening Alder Quay darkens everything, even a district beside a running Gasworks.
@@ -26,23 +27,25 @@
 - A home draws 1 kW. From 04:00 that climbs steadily, to 1.3 kW at 06:00.
 - A surge starts at 1 kW a home, and grows by 4 W for each dark minute. It fades by 5% for each lit minute. A district that goes dark again keeps what was left, or 1 kW a home if that's more.
 - A line falls in the tick that brings the clock to its time, after any trip or valve. Districts left with no path earn nothing for that minute, and their generators stop. That isn't a trip, so no switch waits.
-- A strike's key does nothing if its line isn't down, or the crew is already there. Otherwise it's refused if the crew is busy, and then if both ends are lit. The crew can't be recalled, and its line is whole after 20 ticks, which lights nothing.
+- The key of a strike that isn't the one forecast does nothing if its line isn't down, or the crew is already there. Otherwise it's refused if the crew is busy, and then if both ends are lit. The crew can't be recalled, and its line is whole after 20 ticks, which lights nothing.
+- The forecast strike's key books the crew for its line, in place of any other booking, even one whose line is already down. 0 cancels the booking, and never recalls the crew. Sending the crew elsewhere, or being refused, leaves the booking as it is. A fresh night has none.
+- The crew takes up its booking as soon as it's free, the line is down and one end is dark. That's at the end of a tick, after any mend, trip or strike, or at once when a switch is opened. It uses the booking up, and makes no news.
 - A switch that would light both ends of the crew's line isn't marked ›, and that refusal comes before any other. Next, one whose lit neighbors are all across fallen lines is told that its line is down, and not that no power reaches it.
-- The desk forecasts the next strike from the start of the night, and only that strike's line is marked as threatened. The crew's line keeps its key on the map.
+- The desk forecasts the next strike from the start of the night, and only that strike's line is marked as threatened. The forecast ends with the key that books the crew, or with "Crew booked." while that line is booked. The crew's line keeps its key on the map, and a booked line's mark is in parentheses, before and after it falls.
 - The safe band is the middle 60% of the dial. Outside it the player is warned, and on the low side the windows flicker, but nothing trips until the needle gets to an end.
 - When the needle is outside the safe band and isn't coming back, the coach asks for the selected generator's throttle, if it's running and can move the right way. Otherwise it names the lowest-numbered generator that fits. One that's warming up isn't running.
 - With a low needle and no throttle to raise, the coach says to open the newest district if, with no key pressed, one would trip within 30 minutes and by dawn. Otherwise it says that it will hold. With a high needle and no throttle to lower, it says that the generators are slowing down.
 - Inside the safe band, the coach's line about closing a switch begins "Throttle up" only while a running generator's throttle is under 100%.
-- Where the coach would speak of a switch marked › and none is, it gives the lowest key that would send the crew to a line with one lit end. Failing that, as on the calm night, it says "Nothing to close yet."
-- The coach's look ahead includes strikes and mends, but only a trip counts as a trip. So a strike can darken a district that it has just cued, or after it has said that it will hold.
+- Where the coach would speak of a switch marked › and none is, it gives the lowest key that would send the crew to a line with one lit end. Failing that, as on the calm night, or from 05:41, when no mend can be done by dawn, it says "Nothing to close yet." The key still sends the crew after 05:40.
+- The coach's look ahead includes strikes, mends and the booking, but only a trip counts as a trip. So a strike can darken a district that it has just cued, or after it has said that it will hold.
 - The more generators are running, the less a given imbalance moves the needle.
 - One district trips in each minute that the needle is at the bottom. It earns nothing for that minute, and its switch can't be closed for the next 30. A switch that the player opened, or that only lost its feed, has no wait.
 - A district that's opened and closed again between two ticks becomes the newest, with no new surge.
 - A needle at the top blows a valve. The generator that's giving the most loses half its output, its throttle is pulled back, and the needle returns to the middle.
 - A generator slows down twice as fast as it speeds up. A new one draws power while it warms up, and its throttle can be set meanwhile. If it's cut off, it has to warm up again, and the throttle keys go back to the mill.
-- No switch or throttle can be moved during a pause, and the minute goes on from where it stopped. A window that's too small pauses the game, and takes no key but q.
+- During a pause, no switch or throttle can be moved, the crew can't be sent or booked, and 0 does nothing. The minute goes on from where it stopped. A window that's too small pauses the game, and takes no key but q.
 - Every stopped screen lists all of its keys. The header names the storm, and names nothing on the calm night.
-- A message goes at once when it stops being true: when power reaches the switch, the switch resets, the district is lit or the generator stops. A storm's refusal goes when the condition that it was given for ends. The row is then empty, and no message comes back by itself. News of a trip, a valve, a strike or a mend tells of the past, so it stays true.
+- A message goes at once when it stops being true: when power reaches the switch, the switch resets, the district is lit or the generator stops. A storm's refusal goes when the condition that it was given for ends, so one of a switch goes once the lit district across the line is dark. The row is then empty, and no message comes back by itself. News of a trip, a valve, a strike or a mend tells of the past, so it stays true.
 - A message that's still true stays for 20 minutes or until the next one. Of two in one minute only one is shown: a strike, or else a trip or a valve, or else a mend, or else a generator that's ready.
 - Everything on the screen is visible in 16 colors too, and nothing is shown by color alone.
 - Each storm has its own best score, as the calm night does. It counts only nights that were played to the end, and lasts until the program quits.
