@@ -5,7 +5,7 @@ import ./hours { night_minutes }
 import ./load { morning_rush }
 import ./needle { dial_end, zone_of }
 import ./news { News, time_of_day }
-import ./night { Night, after_one_tick }
+import ./night { Night, after_one_tick, mend_minutes }
 import ./storm { Strike, line_falling_at }
 
 // The moment to close a switch is given away only while fewer districts than this are lit. After
@@ -176,7 +176,7 @@ fn general_advice(night: Night) -> Text {
   }
 }
 
-// The first strike whose key would send the crew to a line with one lit end.
+// The first strike whose key would send the crew to a line with one lit end, to mend it by dawn.
 fn strike_to_mend(night: Night) -> Strike? {
   claim if result is some(strike) { sends_crew_beside_light(night, strike) }
   claim every strike: Strike {
@@ -185,18 +185,20 @@ fn strike_to_mend(night: Night) -> Strike? {
     }
   }
 
-  if night.repair is not none { return none }
+  if night.repair is not none or night.minute + mend_minutes > night_minutes { return none }
   Strike.all.first_where(strike => {
     night.line_needing_crew(strike) is some(line) and night.grid.lit_ends(line) == 1
   })
 }
 
-// Whether one press of this strike's key would put the crew on a line with one lit end.
+// Whether one press of this strike's key would put the crew on a line with one lit end, in time to
+// mend it by dawn.
 fn sends_crew_beside_light(night: Night, strike: Strike) -> Bool {
   var next = copy night
   next.send_crew(strike) catch _ { return false }
   next.repair != night.repair
     and next.repair is some(repair)
+    and repair.done_at <= night_minutes
     and night.grid.is_lit(repair.line.from) != night.grid.is_lit(repair.line.to)
 }
 

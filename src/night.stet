@@ -10,7 +10,7 @@ import ./needle { Needle, dial_end, swing }
 import ./storm { Storm, Strike, line_falling_at }
 
 const reset_minutes = 30
-const mend_minutes = 20
+pub const mend_minutes = 20
 
 // What the crew is doing. The line is whole once the clock gets to `done_at`.
 pub data Repair { line: Line, done_at: Int }

@@ -1072,14 +1072,24 @@ test "only a storm's briefing explains strikes and the crew, and its card is who
   }
 }
 
+const one_lit: List<Move> = [("20:00", full), ("20:20", "a"), ("20:35", down.repeat(16))]
+
 test "with no switch marked, the coach gives the lowest key whose line has one lit end" {
-  var player = after_moves([("20:00", full), ("20:20", "a"), ("20:35", down.repeat(16))], storm: 9)
+  var player = after_moves(one_lit, storm: 9)
   player.expect_coach("03:59", "03:59", "Now! Press e to light Eelmarket.")
   player.expect_coach("04:00", "04:00", "Press 8 to send the crew.")
   player.press("8")
   player.expect_coach("04:00", "04:19", "Nothing to close yet.")
   player.wait_until("04:20")
   expect player.coach().contains("a switch marked ›")
+}
+
+test "the coach stops asking for the crew once no mend can be done by dawn, but the key works" {
+  var player = after_moves(one_lit, storm: 9)
+  player.expect_coach("05:40", "05:40", "Press 8 to send the crew.")
+  player.expect_coach("05:41", "05:41", "Nothing to close yet.")
+  player.press("8")
+  expect player.forecast() == "Crew on a–b until 06:01."
 }
 
 test "on the calm night too, the coach doesn't speak of a marked switch while there's none" {
