@@ -7,7 +7,7 @@ import ./grid { Grid, is_fed_by, losses_add_up }
 import ./hours { Minute, night_minutes }
 import ./load { Load, usual_load }
 import ./needle { Needle, dial_end, swing }
-import ./storm { Storm, Strike, line_falling_at }
+import ./storm { Storm, Strike, line_falling_at, strike_after }
 
 const reset_minutes = 30
 pub const mend_minutes = 20
@@ -45,6 +45,8 @@ pub type Night {
   pub readonly grid: Grid,
   pub readonly generators: List<Generator>,
   pub readonly repair: Repair? = none,
+  // The line that the crew will go to as soon as it can.
+  pub readonly booking: Line? = none,
   loads: List<Load>,
   // For each district, the minute from which its switch can be closed again after a trip.
   resets_at: List<Int>,
@@ -75,10 +77,14 @@ pub type Night {
   // These cover any command that's added later, too.
   claim every pub method except [tick] { @is_same_moment_as(old self) }
   claim every pub method except [tick, open_switch] { @keeps_the_lights_of(old self) }
-  claim every pub method except [tick, send_crew] { @repair == old @repair }
+  claim every pub method except [tick, open_switch, send_crew] { @repair == old @repair }
+  claim every pub method except [tick, open_switch, book_crew, cancel_booking] {
+    @booking == old @booking
+  }
 
 pub fn Night.new(storm: Storm? = none) -> Night {
   claim result.storm == storm and result.grid.fallen.is_empty() and result.repair is none
+  claim result.booking is none
   claim result.minute == 0 and result.score == 0 and result.grid.lit.is_empty()
   claim every district: District { result.minutes_to_reset(district) == 0 }
 
@@ -228,14 +234,22 @@ pub fn Night.close_switch(edit self, district: District) {
 
 // Any generator that this cuts off from the mill stops, and the others carry on as they were.
 pub spec fn Night.is_after_opening(self, before: Night, district: District) -> Bool {
-  @grid.is_after_opening(before.grid, district) and every i, each in @generators {
-    if not @cuts_off(each.plant) { each == before.generators[i] }
-  }
+  @grid.is_after_opening(before.grid, district)
+    and every i, each in @generators {
+      if not @cuts_off(each.plant) { each == before.generators[i] }
+    }
+    and @has_followed_booking(before.booking, before.repair)
 }
 
+// If the crew was only waiting for an end of its booked line to go dark, it starts at once.
 pub fn Night.open_switch(edit self, district: District) {
   claim @is_after_opening(old self, district)
 
+  @disconnect(district)
+  @take_up_booking()
+}
+
+fn Night.disconnect(edit self, district: District) {
   @grid.open(district)
   stop_cut_off(edit @generators, @grid)
 }
@@ -317,6 +331,40 @@ pub fn Night.send_crew(edit self, strike: Strike) {
   @repair = Repair { line, done_at: @minute + mend_minutes }
 }
 
+// This strike's line, if it's the next to fall.
+pub fn Night.forecast_line(self, strike: Strike) -> Line? {
+  if strike_after(@minute) == strike { strike.line_in(try @storm) } else { none }
+}
+
+// Replaces any other booking. Does nothing unless this strike is the one forecast.
+pub fn Night.book_crew(edit self, strike: Strike) { @booking = @forecast_line(strike) else return }
+
+pub fn Night.cancel_booking(edit self) { @booking = none }
+
+// A crew that was free has begun on its booked line if that's down and has a dark end, which uses
+// the booking up. Otherwise the crew and the booking are as they were.
+spec fn Night.has_followed_booking(self, booked: Line?, work: Repair?) -> Bool {
+  if work is none
+      and booked is some(line)
+      and @grid.fallen.has(line)
+      and not (@grid.lit.has(line.from) and @grid.lit.has(line.to)) {
+    @booking is none
+      and @repair is some(repair)
+      and repair.line == line
+      and repair.done_at == @minute + 20
+  } else {
+    @booking == booked and @repair == work
+  }
+}
+
+fn Night.take_up_booking(edit self) {
+  line = @booking else return
+  if @repair is none and @grid.fallen.has(line) and @grid.lit_ends(line) < 2 {
+    @repair = Repair { line, done_at: @minute + mend_minutes }
+    @booking = none
+  }
+}
+
 // Plays one minute. A district that goes dark in it earns nothing for it. The events are in order
 // of importance, with the most important last.
 pub fn Night.tick(edit self) -> List<Event> {
@@ -335,7 +383,7 @@ pub fn Night.tick(edit self) -> List<Event> {
     @grid.fallen.has(line) == (struck == line or (old @grid).fallen.has(line) and finished != line)
   }
 
-  claim @repair == if finished is none { old @repair } else { none }
+  claim @has_followed_booking(old @booking, work: if finished is none { old @repair } else { none })
 
   // The newest district trips when the needle hits the bottom, and nothing does at any other time.
   // Any other goes dark only if that, or a strike, leaves it no path.
@@ -407,6 +455,7 @@ pub fn Night.tick(edit self) -> List<Event> {
   tick_loads(edit @loads, @grid, @minute)
   @score += points
   @minute += 1
+  @take_up_booking()
   events
 }
 
@@ -511,7 +560,7 @@ fn Night.trip_newest(edit self) -> Event {
 
   newest = @grid.lit.last() else panic("the needle fell, though nothing drew power")
   lit_before = @grid.lit.size
-  @open_switch(newest)
+  @disconnect(newest)
   @resets_at[Int(newest)] = @minute + 1 + reset_minutes
   :tripped(newest, lit_before - @grid.lit.size - 1)
 }

@@ -232,12 +232,64 @@ test "a minute's events end with a strike, after a trip, a mend and a generator 
     == [:warmed_up(:gasworks), :mended(:b_f), :tripped(:bellfoot, 0), :fell(:e_i, 0)]
 }
 
+// It's 22:00, and the booked line b–f has just fallen out of a loop that's still lit.
+fn night_with_crew_waiting() -> Night {
+  route: List<District> = [:alder_quay, :eelmarket, :bellfoot, :cockle_bay, :glasshill, :foxglove]
+  var night = night_before_strike(1, route)
+  night.start_generator(:tide_race)
+  for plant in [Plant.old_mill, :tide_race] { night.set_throttle(plant, 100) }
+  for _ in 0..200 { _ = night.run_generators() }
+  night.book_crew(:first)
+  expect night.tick() == [:fell(:b_f, 0)] and night.grid.lit == route
+  expect night.repair is none and night.booking == :b_f
+  night
+}
+
+test "a booked crew waits while both ends are lit, and starts the moment that one goes dark" {
+  var night = night_with_crew_waiting()
+  night.open_switch(:eelmarket)
+  expect night.send_crew(:first) fails :both_ends_live(:b_f)
+  expect night.repair is none and night.booking == :b_f
+
+  night.open_switch(each(District.foxglove, :bellfoot, :cockle_bay))
+  expect night.repair == Repair { line: :b_f, done_at: 140 } and night.booking is none
+}
+
+test "a trip lets a waiting crew start, and its mend still takes 20 ticks" {
+  var night = night_with_crew_waiting()
+  night.needle = -999
+  expect night.tick() == [:tripped(:foxglove, 0)]
+  expect night.repair == Repair { line: :b_f, done_at: 141 } and night.booking is none
+  expect not night.wait(19).has(:mended(:b_f)) and night.tick().has(:mended(:b_f))
+}
+
+test "a booking that waits for a busy crew holds up no switch" {
+  var night = Night.new(1)
+  _ = night.wait(200)
+  night.book_crew(:second)
+  night.send_crew(:first)
+  _ = night.wait(19)
+  for district in [District.alder_quay, :bellfoot, :cockle_bay, :glasshill, :kiln_end, :juniper] {
+    night.close_switch(district)
+  }
+
+  expect night.close_switch(:eelmarket) succeeds
+  expect night.close_switch(:inkwell) succeeds
+  night.close_switch(:highspire)
+  expect night.tick() == [:mended(:b_f), :tripped(:highspire, 0)]
+  expect night.repair is none and night.booking == :e_i
+  expect night.tick() == [:tripped(:inkwell, 0)]
+  expect night.repair == Repair { line: :e_i, done_at: 241 }
+}
+
 type Step =
   | close(District)
   | open(District)
   | start(Plant)
   | throttle(Plant, Notch)
   | send_crew(Strike)
+  | book_crew(Strike)
+  | cancel_booking
   | wait(Pause)
 
 type Notch = Int where 0 <= it <= 20
@@ -275,6 +327,23 @@ fn has_both_ends(closed: [District], line: Str) -> Bool {
   line.char_list().all(key => closed.any(district => district.key == key))
 }
 
+const strike_minutes = [120, 210, 300, 390, 480]
+
+// The crew of the plain lists.
+type Crew { line: Text? = none, work_left: Int = 0, booked: Text? = none }
+
+// Returns whether it could go.
+fn Crew.go(edit self, line: Text, closed: [District], down: [Text]) -> Bool {
+  if @line is not none or not down.has(line) or has_both_ends(closed, line) { return false }
+  @line = line
+  @work_left = 20
+  true
+}
+
+fn Crew.follow_booking(edit self, closed: [District], down: [Text]) {
+  if @booked is some(line) and @go(line, closed, down) { @booked = none }
+}
+
 // Plays the steps from the minute `start`, on a night and on plain lists of switches and lines.
 fn compare_with_lists(storm: Storm?, start: Int, head_start: Size, steps: [Step]) {
   // Random switches are mostly refused, so begin with part of the city connected.
@@ -294,12 +363,12 @@ fn compare_with_lists(storm: Storm?, start: Int, head_start: Size, steps: [Step]
   opening: List<Step> = List.filled(start, Step.wait(1))
     + order.first_items(head_start % 12).map(district => Step.close(district))
   var closed = List<District>(), waits = List.filled(District.all.size, 0), score = 0
-  var down = List<Text>(), crew: Text? = none, work_left = 0
+  var down = List<Text>(), crew = Crew {}
   var night = Night.new(storm)
   for step in opening + steps {
     match step {
       :close(district) => if not closed.has(district) {
-        is_unsafe = crew is some(line) and has_both_ends(closed + [district], line)
+        is_unsafe = crew.line is some(line) and has_both_ends(closed + [district], line)
         if waits[Int(district)] == 0 and not is_unsafe {
           closed = powered(closed + [district], down)
         }
@@ -316,12 +385,17 @@ fn compare_with_lists(storm: Storm?, start: Int, head_start: Size, steps: [Step]
       }
       :send_crew(strike) => {
         line = storm.map(number => struck_line(number, Int(strike))) else "none"
-        if crew is none and down.has(line) and not has_both_ends(closed, line) {
-          crew = line
-          work_left = 20
-        }
-
+        _ = crew.go(line, closed, down)
         night.send_crew(strike) catch _ {}
+      }
+      :book_crew(strike) => {
+        is_next = strike_minutes.count(minute => minute <= night.minute) == Int(strike)
+        if is_next and storm is some(number) { crew.booked = struck_line(number, Int(strike)) }
+        night.book_crew(strike)
+      }
+      :cancel_booking => {
+        crew.booked = none
+        night.cancel_booking()
       }
       :wait(minutes) => for _ in 0..min(minutes, night_minutes - night.minute) {
         _ = night.tick()
@@ -332,21 +406,27 @@ fn compare_with_lists(storm: Storm?, start: Int, head_start: Size, steps: [Step]
           closed = powered(closed, down)
         }
 
-        if storm is some(number) and [120, 210, 300, 390, 480].find(night.minute) is some(strike) {
+        if storm is some(number) and strike_minutes.find(night.minute) is some(strike) {
           down.push(struck_line(number, strike))
           closed = powered(closed, down)
         }
 
-        work_left -= 1
-        if work_left == 0 and crew.take() is some(mended) { down.retain(line => line != mended) }
+        crew.work_left -= 1
+        if crew.work_left == 0 and crew.line.take() is some(mended) {
+          down.retain(line => line != mended)
+        }
+
+        crew.follow_booking(closed, down)
         score += closed.sum(district => district.households)
       }
     }
 
+    crew.follow_booking(closed, down)
     expect night.grid.lit == closed and night.score == score
     expect District.all.map(district => night.minutes_to_reset(district)) == waits
     expect night.grid.fallen.map(line => keys_of(line)) == down
-    expect night.repair.map(repair => keys_of(repair.line)) == crew
+    expect night.repair.map(repair => keys_of(repair.line)) == crew.line
+    expect night.booking.map(line => keys_of(line)) == crew.booked
   }
 }
 
@@ -365,4 +445,15 @@ test "in a storm, the fallen lines and the crew agree with plain lists too" (
   steps: List<Step>,
 ) {
   compare_with_lists(storm, start: strike.minute - 1, head_start, steps)
+}
+
+// One minute passes first, so that the steps meet a booked line that has only just fallen.
+test "a crew that's booked for the coming strike agrees with plain lists too" (
+  storm: Storm,
+  strike: Strike,
+  head_start: Size,
+  steps: List<Step>,
+) {
+  booking: List<Step> = [:book_crew(strike), :wait(1)]
+  compare_with_lists(storm, start: strike.minute - 1, head_start, booking + steps)
 }
