@@ -16,7 +16,9 @@ pub type Command =
   // Gives this generator the throttle keys, and starts it if it's off.
   | select(Plant)
   | throttle(Nudge)
-  | send_crew(Strike)
+  // Books the crew if this strike is the one forecast, and otherwise sends it.
+  | call_crew(Strike)
+  | cancel_booking
 
 // The longest that a message stays on the screen.
 const message_minutes = 20
@@ -133,7 +135,10 @@ pub fn App.obey(edit self, command: Command) {
       :select(plant) => @night.is_after_starting(old @night, plant)
         and @selected == if @night.generator(plant).state is :off { old @selected } else { plant }
       :throttle(nudge) => @night.is_after_nudging(old @night, old @selected, nudge)
-      :send_crew(strike) => @night.is_after_sending(old @night, strike)
+      :call_crew(strike) if (old @night).forecast_line(strike) is some(line) =>
+        @night.is_after_booking(old @night, line)
+      :call_crew(strike) => @night.is_after_sending(old @night, strike)
+      :cancel_booking => @night.is_after_booking(old @night, none)
     }
   }
 
@@ -146,7 +151,7 @@ pub fn App.obey(edit self, command: Command) {
         @has_just_said(:already_dark(district))
       :select(plant) if @night.generator(plant).state is :off =>
         @has_just_said(:refusal(:cut_off(plant)))
-      :send_crew(strike) if @night.line_needing_crew(strike) is some(line) => match @night.repair {
+      :call_crew(strike) if @night.line_needing_crew(strike) is some(line) => match @night.repair {
         some(repair) => @has_just_said(:refusal(:crew_busy(repair.done_at)))
         none => @has_just_said(:refusal(:both_ends_live(line)))
       }
@@ -183,7 +188,9 @@ fn App.carry_out(edit self, command: Command) {
       @selected = plant
     }
     :throttle(nudge) => @night.nudge_throttle(@selected, nudge)
-    :send_crew(strike) => @night.send_crew(strike)
+    :call_crew(strike) if @night.forecast_line(strike) is not none => @night.book_crew(strike)
+    :call_crew(strike) => @night.send_crew(strike)
+    :cancel_booking => @night.cancel_booking()
   }
 
   @message = if_still_true(@message, @night)

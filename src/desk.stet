@@ -79,7 +79,9 @@ fn column_of(needle: Needle) -> Int {
 // Takes one row, which is empty on the calm night.
 pub fn draw_forecast(edit frame: Frame, row: Int, night: Night) {
   if night.storm is some(storm) and strike_after(night.minute) is some(strike) {
-    forecast = "The line {strike.line_in(storm).title()} falls at {time_of_day(strike.minute)}."
+    line = strike.line_in(storm)
+    booking = if night.booking == line { "Crew booked." } else { "{strike.key} books the crew." }
+    forecast = "The line {line.title()} falls at {time_of_day(strike.minute)}. {booking}"
     frame.put(3, row, forecast, palette.warning)
   }
 

@@ -336,10 +336,27 @@ pub fn Night.forecast_line(self, strike: Strike) -> Line? {
   if strike_after(@minute) == strike { strike.line_in(try @storm) } else { none }
 }
 
-// Replaces any other booking. Does nothing unless this strike is the one forecast.
-pub fn Night.book_crew(edit self, strike: Strike) { @booking = @forecast_line(strike) else return }
+// The booking is all that changes, so it lights nothing, darkens nothing and moves no crew.
+pub spec fn Night.is_after_booking(self, before: Night, line: Line?) -> Bool {
+  @booking == line
+    and @is_same_moment_as(before)
+    and @grid == before.grid
+    and @generators == before.generators
+    and @repair == before.repair
+}
 
-pub fn Night.cancel_booking(edit self) { @booking = none }
+// Replaces any other booking. Does nothing unless this strike is the one forecast.
+pub fn Night.book_crew(edit self, strike: Strike) {
+  claim @is_after_booking(old self, @forecast_line(strike) else old @booking)
+
+  @booking = @forecast_line(strike) else return
+}
+
+pub fn Night.cancel_booking(edit self) {
+  claim @is_after_booking(old self, none)
+
+  @booking = none
+}
 
 // A crew that was free has begun on its booked line if that's down and has a dark end, which uses
 // the booking up. Otherwise the crew and the booking are as they were.

@@ -129,15 +129,18 @@ test "the whole city can be lit by morning in every storm" {
 test "mashing keys does worse in every storm" {
   storm = each(1..=9)
   planned = storm_player(storm, winning_plan(storm)).score
-  for seed in 0..30 { expect masher(seed, storm).score < planned }
+  may_book = each(false, true)
+  for seed in 0..30 { expect masher(seed, storm, may_book).score < planned }
 }
 
-fn masher(seed: Int, storm: Storm? = none) -> Outcome {
+fn masher(seed: Int, storm: Storm? = none, may_book: Bool = false) -> Outcome {
   var rng = random.new(seed)
   play(1, storm: storm, act: (edit night) => {
     start_generators(edit night)
     if storm is not none {
-      night.send_crew(Strike.all[rng.below(5)]) catch _ {}
+      strike = Strike.all[rng.below(5)]
+      if may_book { night.book_crew(strike) }
+      night.send_crew(strike) catch _ {}
     }
 
     aim_for(edit night, night.capacity())

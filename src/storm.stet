@@ -9,7 +9,7 @@ pub type Storm = Int where 1 <= it <= storm_count
 // The calm night comes between the last storm and the first.
 pub fn storm_after(storm: Storm?) -> Storm? { Storm.of((storm else 0) + 1) }
 
-// Every storm strikes at the same five times. `key` sends the crew to the line that fell.
+// Every storm strikes at the same five times. `key` books the crew for the line, or sends it.
 pub table Strike | minute: Minute | key: Char {
   first          | 120            | '5'
   second         | 210            | '6'

@@ -70,8 +70,10 @@ fn handle_play(edit app: App) {
   }
 
   for strike in Strike.all {
-    if ui.is_pressed(:char(strike.key)) { app.obey(:send_crew(strike)) }
+    if ui.is_pressed(:char(strike.key)) { app.obey(:call_crew(strike)) }
   }
+
+  if ui.is_pressed(:char('0')) { app.obey(:cancel_booking) }
 
   if ui.is_pressed(:up) or ui.is_pressed(:right) { app.obey(:throttle(:up)) }
   if ui.is_pressed(:down) or ui.is_pressed(:left) { app.obey(:throttle(:down)) }

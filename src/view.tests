@@ -420,7 +420,7 @@ test "whatever looks the same without color looks the same with it" {
     app.obey(:throttle(if rng.below(3) == 0 { :down } else { :up }))
     app.obey(:select(Plant.all[rng.below(4)]))
     app.obey(:close(District.all[rng.below(11)]))
-    if app.night.minute % 40 == 0 { app.obey(:send_crew(Strike.all[app.night.minute / 40 % 5])) }
+    if app.night.minute % 40 == 0 { app.obey(:call_crew(Strike.all[app.night.minute / 40 % 5])) }
     app.tick()
 
     var board = Frame.new((80, 24))
@@ -598,8 +598,10 @@ fn erratic_commands(night: Night, edit rng: random.Rng) -> List<app.Command> {
   }
 
   if night.storm is not none and rng.below(8) == 0 {
-    commands.push(:send_crew(Strike.all[rng.below(5)]))
+    commands.push(:call_crew(Strike.all[rng.below(5)]))
   }
+
+  if night.storm is not none and rng.below(100) == 0 { commands.push(:cancel_booking) }
 
   if rng.below(5) == 0 {
     is_down = rng.below(if night.needle > 600 { 2 } else { 8 }) == 0
@@ -949,12 +951,15 @@ fn Player.figures(edit self, district: District) -> Text {
   "{rows[row + 1].pad_end(80).char_list()[column..column + 12].map(char => "{char}").join("").trim()}"
 }
 
-test "a crew key does nothing on the calm night, or until its line is down" {
-  (storm, time) = each((none, "04:00"), (some(Storm(3)), "21:59"))
+test "a crew key does nothing on the calm night or until its strike is forecast, and nor does 0" {
+  (storm, time, keys) =
+    each((none, "21:59", "567890"), (none, "04:00", "567890"), (some(Storm(3)), "21:59", "06789"))
   var player = after_moves(two_lit + [(time, "k")], storm)
   before = copy player.app
-  player.press("56789")
-  expect player.app == before
+  for key in keys.chars {
+    player.press("{key}")
+    expect player.app == before
+  }
 }
 
 test "the crew keeps the far end of its line dark for 20 minutes, and mending lights nothing" {
@@ -1010,12 +1015,12 @@ fn Player.forecast(self) -> Text { row_of(@app, 20).words().list().join(" ") }
 
 test "the desk forecasts each strike until the last has come" {
   var player = after_keys("", storm: 1)
-  expect player.forecast() == "The line b–f falls at 22:00."
+  expect player.forecast() == "The line b–f falls at 22:00. 5 books the crew."
   player.press(" ")
   for (time, forecast) in [
-    ("21:59", "The line b–f falls at 22:00."),
-    ("22:00", "The line e–i falls at 23:30."),
-    ("03:59", "The line b–c falls at 04:00."),
+    ("21:59", "The line b–f falls at 22:00. 5 books the crew."),
+    ("22:00", "The line e–i falls at 23:30. 6 books the crew."),
+    ("03:59", "The line b–c falls at 04:00. 9 books the crew."),
     ("04:00", ""),
   ] {
     player.wait_until(time)
@@ -1031,12 +1036,13 @@ test "the desk and the map show the crew for as long as it works" {
   player.press("5")
   for time in ["22:00", "22:19"] {
     player.wait_until(time)
-    expect player.forecast() == "The line b–f falls at 23:30. Crew on a–b until 22:20."
+    expect player.forecast()
+      == "The line b–f falls at 23:30. 6 books the crew. Crew on a–b until 22:20."
     expect player.screen().contains("Alder Quay[×5]b Bellfoot")
   }
 
   player.wait_until("22:20")
-  expect player.forecast() == "The line b–f falls at 23:30."
+  expect player.forecast() == "The line b–f falls at 23:30. 6 books the crew."
   expect player.screen().contains("Alder Quay────b Bellfoot")
 }
 
@@ -1160,4 +1166,99 @@ test "a line that's live at both ends is mended by opening one, and then carries
 
   player.light_by("04:00", route)
   expect player.message() == "The line b–c fell!" and player.app.night.grid.lit == route
+}
+
+// The ticket's "two lit", with 5 pressed at 20:30.
+const two_lit_and_booked: List<Move> = two_lit[..2] + [("20:30", "5")] + two_lit[2..]
+
+fn Player.mends_by_morning(edit self) -> Text {
+  @wait_until("06:00")
+  row_of(@app, 20).cut_text(". ").1 else panic("the report has no count")
+}
+
+test "a booked crew starts as its line falls, with no key, and the mend is an ordinary one" {
+  var player = after_moves(two_lit[..2] + [("20:29", "")], storm: 3)
+  expect player.forecast() == "The line a–b falls at 22:00. 5 books the crew."
+  for (time, keys) in two_lit_and_booked[2..] + [("21:30", "5"), ("21:59", "")] {
+    player.wait_until(time)
+    player.press(keys)
+    expect player.forecast() == "The line a–b falls at 22:00. Crew booked."
+  }
+
+  expect player.app.night.grid.lit == [:alder_quay, :bellfoot]
+  player.wait_until("22:00")
+  expect player.header().ends_with("score 80,700")
+  expect player.message() == "The line a–b fell, and 1 district went dark!"
+  expect player.forecast()
+    == "The line b–f falls at 23:30. 6 books the crew. Crew on a–b until 22:20."
+
+  player.wait_until("22:20")
+  expect player.message() == "The line a–b is mended." and player.header().ends_with("score 88,700")
+  expect player.app.night.grid.lit == [:alder_quay] and player.figures(:bellfoot).starts_with("›")
+}
+
+test "once the crew is booked, that key and those of later strikes change nothing" {
+  var player = after_moves(two_lit_and_booked + [("21:30", "k")], storm: 3)
+  before = copy player.app
+  player.press("56789")
+  expect player.app == before
+}
+
+test "0 cancels a booking, but doesn't recall the crew" {
+  var player = after_moves(two_lit_and_booked + [("21:59", "0")], storm: 3)
+  expect player.forecast() == "The line a–b falls at 22:00. 5 books the crew."
+  player.wait_until("22:00")
+  expect player.forecast() == "The line b–f falls at 23:30. 6 books the crew."
+  player.wait_until("22:05")
+  for key in ["5", "0"] {
+    player.press(key)
+    expect player.forecast().ends_with("Crew on a–b until 22:25.")
+  }
+}
+
+test "a strike that isn't forecast yet can't be booked" {
+  var player = after_moves([("21:00", "6")], storm: 1)
+  expect player.forecast().ends_with("5 books the crew.")
+  expect player.mends_by_morning() == "0 lines mended."
+}
+
+test "a fresh night has no booking" {
+  var player = after_moves([("20:10", each("5 r", "5 {"s".repeat(10)} "))], storm: 1)
+  expect player.mends_by_morning() == "0 lines mended."
+}
+
+test "a booking can't be made or canceled during a pause" {
+  expect after_keys("  5", storm: 1).forecast().ends_with("5 books the crew.")
+  expect after_keys(" 5 0", storm: 1).forecast().ends_with("Crew booked.")
+}
+
+// In storm 1, the crew is still on b–f when e–i, which it's booked for, falls at 23:30.
+const booked_and_busy: List<Move> = [("23:00", "6"), ("23:20", "5")]
+
+test "a busy crew takes up its booking in the tick in which it finishes" {
+  var player = after_moves(booked_and_busy + [("23:35", "6")], storm: 1)
+  expect player.message() == "The crew is busy until 23:40."
+  player.wait_until("23:40")
+  expect player.message() == "The line b–f is mended."
+  expect player.forecast().ends_with("Crew on e–i until 00:00.")
+  expect player.mends_by_morning() == "2 lines mended."
+}
+
+test "a new booking replaces one whose line is already down" {
+  var player = after_moves(booked_and_busy + [("23:35", "7"), ("23:40", "")], storm: 1)
+  expect player.forecast() == "The line g–h falls at 01:00. Crew booked."
+  player.wait_until("01:00")
+  expect player.forecast().ends_with("Crew on g–h until 01:20.")
+  expect player.app.night.grid.fallen == [:e_i, :g_h]
+}
+
+test "0 also cancels a booking whose line is already down" {
+  var player = after_moves(booked_and_busy + [("23:35", "0")], storm: 1)
+  expect player.mends_by_morning() == "1 line mended."
+}
+
+test "a crew that finishes as its booked line falls goes straight there" {
+  player = after_moves([("23:00", "6"), ("23:10", "5"), ("23:30", "")], storm: 1)
+  expect player.app.night.grid.fallen == [:e_i] and player.message() == "The line e–i fell!"
+  expect player.forecast().ends_with("Crew on e–i until 23:50.")
 }

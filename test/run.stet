@@ -34,8 +34,10 @@ fn main() {
   wait_for(terminal, edit screen, "400 of 13,200 homes lit")
   wait_for(terminal, edit screen, "Alder Quay tripped!")
   terminal.add("qs".bytes)
-  wait_for(terminal, edit screen, "The line b–f falls at 22:00.")
-  terminal.add("q".bytes)
+  wait_for(terminal, edit screen, "The line b–f falls at 22:00. 5 books the crew.")
+  terminal.add(" 5".bytes)
+  wait_for(terminal, edit screen, "Crew booked.")
+  terminal.add("qq".bytes)
 
   // Read to the end, since it can't end while the terminal's buffer is full.
   while tasks.limit_waits(10s, () => terminal.next()) is not none {}
