@@ -107,10 +107,11 @@ fn draw_line(edit frame: Frame, from: Tile, to: Tile, current: Current, minute: 
   }
 }
 
-// Marks this strike's line if the crew is on it, it's down, or it's the next to fall.
+// Marks this strike's line if the crew is on it, it's down, or it's the next to fall. If it's
+// booked, the mark is in parentheses.
 fn mark_strike(edit frame: Frame, night: Night, strike: Strike) {
   line = strike.line_in(night.storm else return)
-  (mark, style) = if night.repair?.line == line {
+  (state, style) = if night.repair?.line == line {
     ("[×{strike.key}]", palette.bright)
   } else if night.grid.fallen.has(line) {
     ("×{strike.key}", palette.bad)
@@ -119,6 +120,8 @@ fn mark_strike(edit frame: Frame, night: Night, strike: Strike) {
   } else {
     return
   }
+
+  mark = if night.booking == line { "({state})" } else { state }
 
   // The mark goes in the middle of the gap between the two tiles.
   from = district_tile(line.from)

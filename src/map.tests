@@ -56,3 +56,14 @@ test "a storm's next line is marked, and so is each fallen one with its key, and
   expect rows[9] == "  d Dyers Row ┄┄┄┄e Eelmarket     f Foxglove  ┄┄┄┄g Glasshill ┄×7┄h Highspire"
   expect rows[11] == "       ┆               ┆               ┆               ×5"
 }
+
+test "a booked line is marked in parentheses, whichever way it runs" {
+  (storm, row, marked) = each(
+    (1, 6, "                       ┆              (!!)             ┆"),
+    (3, 4, "  1 Old Mill  ────a Alder Quay(!!)b Bellfoot  ┄┄┄┄c Cockle Bay┄┄┄┄3 Tide Race"),
+  )
+  var night = Night.new(storm), frame = Frame.new((80, 16))
+  night.book_crew(:first)
+  draw(edit frame, night, :old_mill)
+  expect frame.text().lines()[row] == marked
+}

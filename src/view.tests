@@ -366,7 +366,7 @@ test "words can be read and the scenery can be seen, in any palette or under any
 
 test "a storm's marks, forecast and briefing can be read in any palette too" {
   palette = each(ColorSupport.ansi16, :ansi256, :true_color)
-  var player = after_moves([("01:00", "6")], storm: 2)
+  var player = after_moves([("01:00", each("6", "68"))], storm: 2)
   expect player.invisible_text(palette) == []
   player.wait_until("05:59")
   player.press("5")
@@ -1238,15 +1238,18 @@ const booked_and_busy: List<Move> = [("23:00", "6"), ("23:20", "5")]
 test "a busy crew takes up its booking in the tick in which it finishes" {
   var player = after_moves(booked_and_busy + [("23:35", "6")], storm: 1)
   expect player.message() == "The crew is busy until 23:40."
+  expect player.screen().contains("(×6)") and not player.screen().contains("(!!)")
   player.wait_until("23:40")
   expect player.message() == "The line b–f is mended."
   expect player.forecast().ends_with("Crew on e–i until 00:00.")
+  expect player.screen().contains("[×6]") and not player.screen().contains("(")
   expect player.mends_by_morning() == "2 lines mended."
 }
 
 test "a new booking replaces one whose line is already down" {
   var player = after_moves(booked_and_busy + [("23:35", "7"), ("23:40", "")], storm: 1)
   expect player.forecast() == "The line g–h falls at 01:00. Crew booked."
+  expect player.screen().contains("(!!)") and not player.screen().contains("(×6)")
   player.wait_until("01:00")
   expect player.forecast().ends_with("Crew on g–h until 01:20.")
   expect player.app.night.grid.fallen == [:e_i, :g_h]
