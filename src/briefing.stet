@@ -20,10 +20,10 @@ const rules: List<(Text, Text)> = [
 ]
 
 const storm_rules: List<(Text, Text)> = [
-  ("", "The storm strikes five lines, and !! marks the next. One"),
-  ("", "that falls, such as ×5, carries nothing until it's mended."),
-  ("5-9", "Send your one crew to that line, shown as [×5]. It takes"),
-  ("", "20 minutes, and one end must stay dark all that time."),
+  ("", "The storm strikes five lines. !! is next, and ×5 is down."),
+  ("5-9", "Send your one crew to mend a line, shown as [×5]. It takes"),
+  ("", "20 minutes, and one end must stay dark. Before the strike,"),
+  ("", "the key books the crew, shown as (!!), and 0 cancels that."),
 ]
 
 pub fn draw(edit board: Frame, is_storm: Bool) {

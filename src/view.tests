@@ -1073,6 +1073,8 @@ test "only a storm's briefing explains strikes and the crew, and its card is who
     "strikes five lines",
     "5-9   Send your one crew",
     "stay dark",
+    "books the crew, shown as (!!)",
+    "0 cancels",
   ] {
     expect card.any(row => row.contains(words))
   }
