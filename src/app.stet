@@ -36,6 +36,7 @@ pub type App {
 }
   claim @bests.size == storm_count + 1
   claim (@phase is :morning) == @night.is_over()
+  claim @night.is_on_schedule()
   // A message is true for as long as it's shown, which is 20 minutes at most.
   claim if @message is some(message) { message.is_true_of(@night) }
   claim if @message is not none { @night.minute < @message_ends <= @night.minute + 20 }
@@ -85,6 +86,7 @@ spec fn App.is_fresh_after(self, before: App) -> Bool {
     and @night.score == 0
     and @night.grid.lit.is_empty()
     and @night.grid.fallen.is_empty()
+    and @night.booking is none
     and every i, best in before.bests {
       // A night that was abandoned doesn't count, however well it was going.
       if i == (before.night.storm else 0) and before.night.minute == night_minutes {

@@ -81,10 +81,23 @@ pub type Night {
   claim every pub method except [tick, open_switch, book_crew, cancel_booking] {
     @booking == old @booking
   }
+  // Unless it's sent, the crew starts only on the line that was booked, with 20 minutes to go. And
+  // it never leaves a line early.
+  claim every pub method except [send_crew] {
+    if @repair != old @repair and @repair is some(repair) {
+      old @booking == repair.line and repair.done_at == @minute + 20
+    }
+  }
+  claim every pub method {
+    if old @repair is some(repair) and @minute < repair.done_at { @repair == repair }
+  }
+  claim every pub method {
+    if (old self).is_on_schedule() { @is_on_schedule() }
+  }
 
 pub fn Night.new(storm: Storm? = none) -> Night {
   claim result.storm == storm and result.grid.fallen.is_empty() and result.repair is none
-  claim result.booking is none
+  claim result.booking is none and result.is_on_schedule()
   claim result.minute == 0 and result.score == 0 and result.grid.lit.is_empty()
   claim every district: District { result.minutes_to_reset(district) == 0 }
 
@@ -95,6 +108,25 @@ pub fn Night.new(storm: Storm? = none) -> Night {
     loads: District.all.map(district => Load.new(district)),
     resets_at: List.filled(District.all.size, 0),
   }
+}
+
+// No line is down before its time, and a booked crew is never left idle: its line is the next to
+// fall, or else it's down and the crew is busy elsewhere or both ends are lit. A tick's steps break
+// this on the way, so it's App that claims it of every night that's played.
+pub spec fn Night.is_on_schedule(self) -> Bool {
+  storm = @storm else return @booking is none
+  (every strike: Strike {
+    if @grid.fallen.has(strike.line_in(storm)) { strike.minute <= @minute }
+  })
+    and if @booking is some(line) {
+      if not @grid.fallen.has(line) {
+        strike_after(@minute) is some(strike) and strike.line_in(storm) == line
+      } else if @repair is some(repair) {
+        repair.line != line
+      } else {
+        @grid.lit.has(line.from) and @grid.lit.has(line.to)
+      }
+    }
 }
 
 pub fn Night.is_over(self) -> Bool { @minute == night_minutes }
@@ -333,6 +365,10 @@ pub fn Night.send_crew(edit self, strike: Strike) {
 
 // This strike's line, if it's the next to fall.
 pub fn Night.forecast_line(self, strike: Strike) -> Line? {
+  spec is_next = @minute < strike.minute
+    and every other: Strike { other.minute <= @minute or strike.minute <= other.minute }
+  claim result == if is_next and @storm is some(storm) { strike.line_in(storm) } else { none }
+
   if strike_after(@minute) == strike { strike.line_in(try @storm) } else { none }
 }
 
