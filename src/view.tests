@@ -1141,19 +1141,21 @@ fn Player.light_by(edit self, time: Str, districts: [District]) {
   }
 }
 
+// The last four make a loop.
+const loop_route: List<District> = [
+  :alder_quay,
+  :eelmarket,
+  :dyers_row,
+  :bellfoot,
+  :cockle_bay,
+  :glasshill,
+  :foxglove,
+]
+
 test "a line that's live at both ends is mended by opening one, and then carries a loop" {
-  route: List<District> = [
-    :alder_quay,
-    :eelmarket,
-    :dyers_row,
-    :bellfoot,
-    :cockle_bay,
-    :glasshill,
-    :foxglove,
-  ]
   var player = after_keys(" ", storm: 1)
-  player.light_by("02:50", route)
-  expect player.app.night.grid.lit == route
+  player.light_by("02:50", loop_route)
+  expect player.app.night.grid.lit == loop_route
   player.press("5")
   expect player.message() == "Both ends are live. Open Bellfoot or Foxglove first."
   player.press("F")
@@ -1163,11 +1165,11 @@ test "a line that's live at both ends is mended by opening one, and then carries
     player.press("f")
     expect player.message() == "The crew is working beside Foxglove until 03:10."
     expect player.app.night.grid.is_lit(:glasshill) and not player.figures(:foxglove).contains("›")
-    player.light_by(time_of_day(minute), route)
+    player.light_by(time_of_day(minute), loop_route)
   }
 
-  player.light_by("04:00", route)
-  expect player.message() == "The line b–c fell!" and player.app.night.grid.lit == route
+  player.light_by("04:00", loop_route)
+  expect player.message() == "The line b–c fell!" and player.app.night.grid.lit == loop_route
 }
 
 // The ticket's "two lit", with 5 pressed at 20:30.
@@ -1266,4 +1268,20 @@ test "a crew that finishes as its booked line falls goes straight there" {
   player = after_moves([("23:00", "6"), ("23:10", "5"), ("23:30", "")], storm: 1)
   expect player.app.night.grid.fallen == [:e_i] and player.message() == "The line e–i fell!"
   expect player.forecast().ends_with("Crew on e–i until 23:50.")
+}
+
+test "a booking darkens nothing in a loop, and the crew starts when I open an end myself" {
+  var player = after_keys(" 5", storm: 1)
+  player.light_by("03:50", loop_route)
+  player.press("9")
+  player.light_by("04:10", loop_route)
+  expect player.message() == "The line b–c fell!" and player.app.night.grid.lit == loop_route
+  expect player.screen().contains("Bellfoot  (×9)c Cockle Bay") and player.forecast() == ""
+  player.press("9")
+  expect player.message() == "Both ends are live. Open Bellfoot or Cockle Bay first."
+
+  player.press("C")
+  expect player.message() == "" and player.forecast() == "Crew on b–c until 04:30."
+  player.press("c")
+  expect player.message() == "The crew is working beside Cockle Bay until 04:30."
 }
