@@ -15,7 +15,8 @@ It needs a terminal of at least 80 by 24, with UTF-8. It saves nothing.
 | `a` to `k` | Closes a district's switch. Those marked › have power waiting |
 | `A` to `K` | Opens it again, to shed load on your own terms |
 | `1` to `4` | Selects a generator, and starts it if power has reached it |
-| `5` to `9` | In a storm, sends the crew to the fallen line that's marked with that key |
+| `5` to `9` | In a storm, sends the crew to the fallen line that's marked with that key, or books it for the strike that's forecast |
+| `0` | Cancels the booking |
 | Space | Begins, pauses and resumes |
 | `?` | Shows the briefing |
 | `r`, `s`, `q` | Starts the same night again, moves on to the next storm or quits, while the clock is stopped. During play, `q` pauses |
@@ -34,8 +35,11 @@ A storm brings down five lines, at 22:00, 23:30, 01:00, 02:30 and 04:00. Their k
 | `!!` | Is the next to fall |
 | `×5` | Is down, and `5` sends the crew to it |
 | `[×5]` | Has the crew on it |
+| `(!!)`, `(×5)` | Is booked, before and after it falls |
 
 You have one crew, which takes 20 minutes over a line and can't be recalled. It won't go to a line with both ends lit, so you may have to open a switch first. While it works, you can't close a switch that would light both ends. Mending a line lights nothing by itself. The morning report counts the lines mended.
+
+To keep your hands on the throttle, book the crew ahead: while a strike is the one forecast, its key books the crew for its line. There's one booking at most, so a new one replaces it, and `0` cancels it. Until the line falls, you can still send the crew elsewhere. It takes up its booking by itself, as the line falls or, if it's busy then, as it finishes. If both ends are still lit, it waits, and starts the moment that one goes dark. From there it's an ordinary mend.
 
 ## What's proved
 These hold for every sequence of commands and ticks. No command, tick, restart or change of storm can panic or overflow a number, and every command and tick finishes. Drawing the board can't panic either.
@@ -44,14 +48,15 @@ These hold for every sequence of commands and ticks. No command, tick, restart o
 - **Switches.** A switch closes if power has reached it, it isn't resetting after a trip and it wouldn't light both ends of the crew's line, and not otherwise. Opening one darkens only that district and those left with no path. No other command darkens anything.
 - **Trips.** When a tick leaves the needle at the bottom, the district that was connected last trips, along with any that had no other path. That one switch then waits 30 minutes, and nothing else gives a switch a wait.
 - **Strikes.** A line falls only in the tick that its storm's table gives, and darkens only the districts that it leaves with no path. A tick with no trip or strike darkens nothing. Every fallen line has a key, and none falls on the calm night.
-- **The crew.** The line that it's on never has both ends lit. A strike's key sends it if it's free, and that line is down and has a dark end, and not otherwise. Nothing recalls it, and the line is whole after exactly 20 ticks. Nothing else mends a line, and a mend lights nothing.
+- **The crew.** The line that it's on never has both ends lit. A strike's key sends it if it's free, and that line is down and has a dark end, and not otherwise. It starts on no other line but the one that's booked. Nothing recalls it, and the line is whole after exactly 20 ticks. Nothing else mends a line, and a mend lights nothing.
+- **Bookings.** The key of the next strike books its line, in place of any other booking, and `0` cancels it. Neither changes anything else in the night, and no switch is refused for a booking. It stands until it's replaced, canceled or taken up, and a fresh night has none. The crew takes it up in the very tick or command that leaves it free, with that line down and one end dark.
 - **The score.** Each tick adds one point for each home that's lit at its end, and no home is counted twice. No command changes the score. A storm's best score is the highest of its own nights that were played to the end, and so is the calm night's.
 - **Generators.** Apart from the mill, one is warming up or running only while its district is lit, and it can always be started then. One that power still reaches isn't disturbed by an opening, a trip or a strike.
 - **Ramp rates.** A generator's output never rises by more than its rate in a tick, or passes its capacity. No command adds to it. A throttle command moves the selected generator's throttle by 5%, or as far as it goes, and no other.
 - **Surges.** A dark district's surge grows with every tick, and is then over 1 kW a home. A lit one's fades by 5% a tick, rounded down to a whole watt for each home. No command changes a surge.
 - **The needle.** Each tick swings it by the generators' output, less the demand. That's each lit district's usual load and its whole surge, and the draw of any generator that's warming up. More demand never swings it higher. An imbalance of over 15% of the running capacity always moves it toward that end. One of up to 13% never takes it to an end, and one of up to 8% never takes it out of the safe band.
 - **Warnings.** The coach's line is a warning exactly while the needle is outside the safe band, and the needle's cell on the dial is in the zone that it's in. The forecast that the coach and the arrows use is the next tick's swing, unless you act first. The warning's words, and putting all this on the screen, are only tested.
-- **Advice.** When a warning asks for more or less throttle, the generator that it means is running, and the arrow moves its throttle that way. The coach says that there's no power to spare, or that the generators are slowing down, only when no running generator's throttle can be moved to help. If it says that it will hold and you press nothing, no district trips in the next 30 minutes, and only a strike darkens one. If it says to open a switch, that's the newest, and a district would have tripped in that time. The crew key that it picks is the lowest that would send the crew to a line with one lit end. When it speaks of that key, and which generator it picks when several would do, are only tested.
+- **Advice.** When a warning asks for more or less throttle, the generator that it means is running, and the arrow moves its throttle that way. The coach says that there's no power to spare, or that the generators are slowing down, only when no running generator's throttle can be moved to help. If it says that it will hold and you press nothing, no district trips in the next 30 minutes, and only a strike darkens one. If it says to open a switch, that's the newest, and a district would have tripped in that time. The crew key that it picks is the lowest that would send the crew to a line with one lit end, in time to mend it by dawn. When it speaks of that key, and which generator it picks when several would do, are only tested.
 - **Messages.** A refusal, or the news that a generator is running, is kept only while it's true, and no message for more than 20 minutes. Within that time, one that's still true stays until another takes its place, and an empty row stays empty until there's a new refusal or event. That each tick shows the right event, which refusal a switch gets when several apply, and that a message's words match the condition that it's kept by, are only tested.
 - **The valve.** One blows exactly when the needle swings to the top. The generator that's giving the most loses half its output, and the needle returns to the middle.
 - **Pauses.** Nothing in the night changes while the clock is stopped, unless you start again or change the storm.
@@ -61,8 +66,8 @@ The proofs begin at a command or a tick, and apart from the warnings and the adv
 ## What's only tested
 - The map's lines, each storm's lines and times, each generator's ratings, and how fast a surge grows.
 - Exactly how far the needle moves in a minute, and how far a blown valve moves a throttle.
-- That each key reaches the right switch, generator or strike, and that a tick comes with every 300 ms of play, whatever the pauses.
-- The balance of the game. A simulated player who reacts once a second lights the whole city with no trips, and 30 who mash keys all do worse. In each storm, one with a plan for it lights the whole city, though not always without a trip, and 30 who mash keys do worse.
+- That each key reaches the right switch, generator or strike, that `0` reaches the booking, and that a tick comes with every 300 ms of play, whatever the pauses.
+- The balance of the game. A simulated player who reacts once a second lights the whole city with no trips, and 30 who mash keys all do worse. In each storm, one with a plan for it lights the whole city, though not always without a trip, and 30 who mash keys do worse, whether or not they book the crew.
 - That the calm night scores as it did before there were storms, in nine nights whose scores are pinned.
 - What the screen, the coach and the morning report say. In drawn nights, tests read the coach's line and the message row off the board, do as the warnings say, and check that each message is true. The code that centers the board, reads the keys and runs the timer isn't proved not to panic, since it goes through the terminal library. test/run.stet types into the built program.
 - The colors. In xterm's 16 and 256 colors and in true color, under any sky, words have a contrast of at least 4.5 to 1, and the dim scenery 1.2 to 1. In eight random nights, no part of the board changes in color alone.
