@@ -48,25 +48,33 @@ These hold for every sequence of commands and ticks. No command, tick, restart o
 - **Switches.** A switch closes if power has reached it, it isn't resetting after a trip and it wouldn't light both ends of the crew's line, and not otherwise. Opening one darkens only that district and those left with no path. No other command darkens anything.
 - **Trips.** When a tick leaves the needle at the bottom, the district that was connected last trips, along with any that had no other path. That one switch then waits 30 minutes, and nothing else gives a switch a wait.
 - **Strikes.** A line falls only in the tick that its storm's table gives, and darkens only the districts that it leaves with no path. A tick with no trip or strike darkens nothing. Every fallen line has a key, and none falls on the calm night.
-- **The crew.** The line that it's on never has both ends lit. A strike's key sends it if it's free, and that line is down and has a dark end, and not otherwise. It starts on no other line but the one that's booked. Nothing recalls it, and the line is whole after exactly 20 ticks. Nothing else mends a line, and a mend lights nothing.
-- **Bookings.** The key of the next strike books its line, in place of any other booking, and `0` cancels it. Neither changes anything else in the night, and no switch is refused for a booking. It stands until it's replaced, canceled or taken up, and a fresh night has none. The crew takes it up in the very tick or command that leaves it free, with that line down and one end dark.
+- **The crew.** The line that it's on never has both ends lit. A strike's key sends it exactly when it's free, and that line is down and has a dark end. By itself, it starts only on a line that's booked. Nothing recalls it, and the line is whole after exactly 20 ticks. Nothing else mends a line, and a mend lights nothing.
+- **Bookings.** The key of the next strike books its line, in place of any other booking, and `0` cancels it. Neither changes anything else in the night, and no switch is refused for a booking. The crew takes it up as soon as it's free, the line is down and one end is dark. Until then, time doesn't end a booking, and nor does opening a switch. A fresh night has none.
 - **The score.** Each tick adds one point for each home that's lit at its end, and no home is counted twice. No command changes the score. A storm's best score is the highest of its own nights that were played to the end, and so is the calm night's.
-- **Generators.** Apart from the mill, one is warming up or running only while its district is lit, and it can always be started then. One that power still reaches isn't disturbed by an opening, a trip or a strike.
+- **Generators.** Apart from the mill, a generator warms up or runs only while its district is lit, and can always be started then. One that power still reaches isn't disturbed by an opening, a trip or a strike.
 - **Ramp rates.** A generator's output never rises by more than its rate in a tick, or passes its capacity. No command adds to it. A throttle command moves the selected generator's throttle by 5%, or as far as it goes, and no other.
 - **Surges.** A dark district's surge grows with every tick, and is then over 1 kW a home. A lit one's fades by 5% a tick, rounded down to a whole watt for each home. No command changes a surge.
-- **The needle.** Each tick swings it by the generators' output, less the demand. That's each lit district's usual load and its whole surge, and the draw of any generator that's warming up. More demand never swings it higher. An imbalance of over 15% of the running capacity always moves it toward that end. One of up to 13% never takes it to an end, and one of up to 8% never takes it out of the safe band.
-- **Warnings.** The coach's line is a warning exactly while the needle is outside the safe band, and the needle's cell on the dial is in the zone that it's in. The forecast that the coach and the arrows use is the next tick's swing, unless you act first. The warning's words, and putting all this on the screen, are only tested.
-- **Advice.** When a warning asks for more or less throttle, the generator that it means is running, and the arrow moves its throttle that way. The coach says that there's no power to spare, or that the generators are slowing down, only when no running generator's throttle can be moved to help. If it says that it will hold and you press nothing, no district trips in the next 30 minutes, and only a strike darkens one. If it says to open a switch, that's the newest, and a district would have tripped in that time. The crew key that it picks is the lowest that would send the crew to a line with one lit end, in time to mend it by dawn. When it speaks of that key, and which generator it picks when several would do, are only tested.
-- **Messages.** A refusal, or the news that a generator is running, is kept only while it's true, and no message for more than 20 minutes. Within that time, one that's still true stays until another takes its place, and an empty row stays empty until there's a new refusal or event. That each tick shows the right event, which refusal a switch gets when several apply, and that a message's words match the condition that it's kept by, are only tested.
-- **The valve.** One blows exactly when the needle swings to the top. The generator that's giving the most loses half its output, and the needle returns to the middle.
+- **The needle.** Each tick swings it by the generators' output, less the demand. The demand is each lit district's usual load and whole surge, and the draw of any generator that's warming up. More demand never swings it higher. A shortage of over 15% of the running generators' capacity always moves it toward TRIP, and such a surplus toward BLOW. An imbalance of up to 13% never takes it to an end, and one of up to 8% never takes it out of the safe band.
+- **Warnings.** The coach's line is a warning exactly while the needle is outside the safe band. The dial places the needle inside that band exactly when it's there.
+- **Advice.** These hold whenever the coach gives such advice. That it gives the right advice at the right time is only tested.
+  - When a warning asks for more or less throttle, that generator is running, and its throttle can move that way.
+  - It says that there's no power to spare, or that the generators are slowing down, only when no running generator's throttle can be moved to help.
+  - If it says that it will hold and you press nothing, no district trips in the next 30 minutes, and only a strike darkens one.
+  - If it says to open a switch, that's the newest, and a district would otherwise trip within 30 minutes.
+  - The crew key that it picks is the lowest that would send the crew to a line with one lit end, in time to mend it by dawn.
+- **Messages.** A refusal, or the news that a generator is running, goes as soon as it stops being true. A message that's still true stays for 20 minutes, or until another takes its place. An empty row stays empty until there's a new refusal or event.
+- **The valve.** A valve blows exactly when the needle swings to the top. The generator that's giving the most loses half its output, and the needle returns to the middle.
 - **Pauses.** Nothing in the night changes while the clock is stopped, unless you start again or change the storm.
 
-The proofs begin at a command or a tick, and apart from the warnings and the advice they end at the state of the game. They take as given the tables of districts, lines, generators and strikes, looking up a line or a strike in them, and the sum that turns a surge into kilowatts. They assume that memory doesn't run out.
+The proofs don't cover reading the keys, or the words on the screen. They take as given the tables of districts, lines, generators and strikes, looking up a line or a strike in them, and the sum that turns a surge into kilowatts. They assume that memory doesn't run out.
 
 ## What's only tested
 - The map's lines, each storm's lines and times, each generator's ratings, and how fast a surge grows.
 - Exactly how far the needle moves in a minute, and how far a blown valve moves a throttle.
 - That each key reaches the right switch, generator or strike, that `0` reaches the booking, and that a tick comes with every 300 ms of play, whatever the pauses.
+- That a booking stands when you send the crew elsewhere, and that closing a switch, choosing a generator or moving a throttle leaves the crew and its booking alone.
+- Which advice the coach gives, and which generator it picks when several would do. That includes "Now!", whether to throttle up or down, and "The needle is coming back". That line and the arrows beside the needle look just one minute ahead.
+- Which event or refusal is shown when several apply, and that a message's words match the condition that keeps it on the screen.
 - The balance of the game. A simulated player who reacts once a second lights the whole city with no trips, and 30 who mash keys all do worse. In each storm, one with a plan for it lights the whole city, though not always without a trip, and 30 who mash keys do worse, whether or not they book the crew.
 - That the calm night scores as it did before there were storms, in nine nights whose scores are pinned.
 - What the screen, the coach and the morning report say. In drawn nights, tests read the coach's line and the message row off the board, do as the warnings say, and check that each message is true. The code that centers the board, reads the keys and runs the timer isn't proved not to panic, since it goes through the terminal library. test/run.stet types into the built program.
