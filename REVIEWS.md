@@ -25,3 +25,22 @@ In a scratch copy, these three edits together left all 172 claims proved. README
 - Sending the crew elsewhere cancels its booking. Two tests catch this one.
 - A throttle key also books the crew, and sends it.
 - Outside the safe band, the coach always says that the needle is coming back.
+
+## 2027-01-07, of 239aa0c
+**No bug found.** I looked where the review above didn't.
+
+### What I tried
+- Twelve whole nights of the built program in real time, calm and in storms 1, 3, 5, 8 and 9, by a player that reads only the screen. Each took 180.0 s of play, through six pauses. The score rose by the lit homes in every minute, a forced redraw showed no stale cell, and each second night's report compared it rightly with the first.
+- Rule 7 at a person's speed, since the tests' players move every throttle at once. With about one key a tick, the whole city can be lit on the calm night and in all nine storms. Six fixed sweeps of the keyboard, at up to 100 keys a second, all scored less than timed play.
+- The coach's other lines, in each minute of 22,000 nights, most with lapses and stray keys. The district that it says to open was always the next that would trip. "Nothing to close yet", "Close a switch", "Every home is lit", "Hold ↑" and "slowing down" were always true.
+- Keys as other terminals send them: application-mode arrows, function and keypad keys, focus reports, terminal replies, Ctrl-S, Ctrl-D and Cyrillic. None was taken for another key. Starting in the background, and `bg` and `fg`, lost no time.
+
+### For the owner to decide
+README.md or NOTES.md allows each of these, but it can cost a player something. I saw 1 to 5 in the built program.
+
+1. **A refusal can advise blacking out the city.** In storm 4, with a to f, i and j lit, a–e falls at 23:30. Then 6 gives "Both ends are live. Open Alder Quay or Eelmarket first." Opening Alder Quay, which is named first, darkens all 7,100 homes and stops two generators. Opening Eelmarket would cost two districts and the Gasworks. Should it leave out Alder Quay, which every district depends on?
+2. **The coach doesn't say what else goes with the switch that it names.** In that same grid, with j the newest, it said at 23:31 "Press Shift+J to open Juniper before it trips." That also darkened d, e and i, and stopped the Gasworks while it gave its full 3,000 kW. The trip would have done so too.
+3. **Two slips of a finger throw away a night.** q and s are both next to a. The first pauses, and the second then leaves the night with no question asked, as r does. A q that's meant as a pause but lands just after 06:00 quits, with the report unread and every best score gone.
+4. **"Throttle up" can point at a throttle that does nothing yet.** Calm night: a at 20:00, ↑ in each minute from 20:01 to 20:11, e at 20:37, d at 20:38, 2 at 20:39. The grid is 1,701 kW short, and the coach says "Throttle up, and close a switch marked ›…". But ↑ now moves the Gasworks, which is 20 minutes from ready, and it's the mill that has room. Only a warning says "Press 1, then ↑".
+5. **"Bring in another" comes when there's none to bring in.** It's said while the last generator is already warming up. It's also said in place of asking for the crew, as in storm 7 at 23:30, just after the fall of b–c has cut off the Tide Race.
+6. **Storm 8 is much harder than the rest.** At about one key a tick, none of 4,000 random plans lit the whole city, against 8 to 155 on each other night. It took a search that also picks each district's moment, and that scored up to 4,547,150. The tests' plan for it wins after three trips, and its opening of Highspire at 03:00 does nothing, since Highspire is dark then.
