@@ -1285,3 +1285,29 @@ test "a booking darkens nothing in a loop, and the crew starts when I open an en
   player.press("c")
   expect player.message() == "The crew is working beside Cockle Bay until 04:30."
 }
+
+test "a refusal of the crew names the end that leaves the rest of the city lit" {
+  var player = after_moves([("22:00", "5"), ("23:35", "abfjied26")], storm: 4)
+  expect player.message() == "Both ends are live. Open Eelmarket first."
+  player.press("E")
+  expect player.message() == ""
+  expect player.app.night.grid.lit == [:alder_quay, :bellfoot, :foxglove, :juniper, :inkwell]
+}
+
+test "the end that a refusal names follows the grid, and spares a generator that's warming up" {
+  var player = after_moves([("22:05", "abfgjk5")], storm: 2)
+  expect player.message() == "Both ends are live. Open Kiln End first."
+  player.press("4")
+  expect player.message() == "Both ends are live. Open Glasshill first."
+  player.press("G")
+  expect player.message() == "" and player.app.night.grid.is_lit(:kiln_end)
+}
+
+test "a refusal of the crew spares a running generator, though that darkens more homes" {
+  // Eelmarket feeds Dyers Row. The two have 950 homes, and Inkwell has 1,100.
+  var player = after_moves(gasworks_started + [("22:00", "bfji5")], storm: 4)
+  expect player.app.night.generator(:gasworks).state == :running
+  expect player.message() == "Both ends are live. Open Inkwell first."
+  player.press("Dd")
+  expect player.message() == "Both ends are live. Open Eelmarket first."
+}
