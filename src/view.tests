@@ -1311,3 +1311,59 @@ test "a refusal of the crew spares a running generator, though that darkens more
   player.press("Dd")
   expect player.message() == "Both ends are live. Open Eelmarket first."
 }
+
+fn hasty_command(edit rng: random.Rng) -> app.Command {
+  match rng.below(40) {
+    0 => :open(District.all[rng.below(11)])
+    1 => :cancel_booking
+    2..=5 => :select(Plant.all[rng.below(4)])
+    6..=11 => :call_crew(Strike.all[rng.below(5)])
+    else => :close(District.all[rng.below(11)])
+  }
+}
+
+// Lights much of the city on either side of each strike, faster than it can trip, so that lines
+// fall out of lit loops. It calls `check` after each of those keys and ticks.
+fn play_hasty_nights(check: fn(App)) {
+  for seed in 0..27 {
+    var app = App.new(Storm(seed % 9 + 1)), rng = random.new(seed)
+    app.resume()
+    for strike in Strike.all {
+      while app.night.minute < strike.minute - 1 { app.tick() }
+      for _ in 0..2 {
+        for _ in 0..60 {
+          app.obey(hasty_command(edit rng))
+          check(app)
+        }
+
+        app.tick()
+        check(app)
+      }
+    }
+  }
+}
+
+// How many generators are still running or warming up, and how many homes are still lit.
+fn left_after_opening(app: App, district: District) -> (Int, Int) {
+  var obedient = copy app
+  obedient.obey(:open(district))
+  (obedient.night.generators.count(each => each.state is not :off), obedient.night.lit_households())
+}
+
+test "opening an end that a refusal names never leaves me less than opening the other would" {
+  var named_ends = Set<District>()
+  play_hasty_nights(app => {
+    some(:refusal(:both_ends_live(line))) = app.message else return
+    words = row_of(app, 16)
+    for (end, other) in [(line.from, line.to), (line.to, line.from)] {
+      if not words.contains(end.title) { continue }
+      named_ends.add(end)
+      expect left_after_opening(app, end) >= left_after_opening(app, other)
+      expect words == "Both ends are live. Open {end.title} first."
+    }
+  })
+
+  // Every district on a loop has had its turn, apart from Alder Quay.
+  expect District.all.filter(each => not named_ends.has(each))
+    == [:alder_quay, :dyers_row, :highspire]
+}
