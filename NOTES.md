@@ -18,6 +18,7 @@
 12. On the calm night, the same keys give the same score as they did before there were storms.
 13. A booking lights nothing and darkens nothing, and no switch is refused for it before the crew starts work.
 14. The crew works only on a fallen line that I sent it to or booked it for, one at a time, and each mend takes exactly 20 ticks.
+15. A refusal of the crew never names the end that stops more generators, and never names Alder Quay.
 
 ## Other rules
 - There's one grid, with one needle and no islands. The Old Mill never stops, and any other generator stops if it loses its path to the mill. So opening Alder Quay darkens everything, even a district beside a running Gasworks.
@@ -28,6 +29,7 @@
 - A surge starts at 1 kW a home, and grows by 4 W for each dark minute. It fades by 5% for each lit minute. A district that goes dark again keeps what was left, or 1 kW a home if that's more.
 - A line falls in the tick that brings the clock to its time, after any trip or valve. Districts left with no path earn nothing for that minute, and their generators stop. That isn't a trip, so no switch waits.
 - The key of a strike that isn't the one forecast does nothing if its line isn't down, or the crew is already there. Otherwise it's refused if the crew is busy, and then if both ends are lit. The crew can't be recalled, and its line is whole after 20 ticks, which lights nothing.
+- When both ends are lit, the refusal names one to open: the one whose opening would stop fewer generators, running or warming up, or else darken fewer homes, or else the earlier letter. The name follows the grid while the message is up.
 - The forecast strike's key books the crew for its line, in place of any other booking, even one whose line is already down. 0 cancels the booking, and never recalls the crew. Sending the crew elsewhere, or being refused, leaves the booking as it is. A fresh night has none.
 - The crew takes up its booking as soon as it's free, the line is down and one end is dark. That's at the end of a tick, after any mend, trip or strike, or at once when a switch is opened. It uses the booking up, and makes no news.
 - A switch that would light both ends of the crew's line isn't marked ›, and that refusal comes before any other. Next, one whose lit neighbors are all across fallen lines is told that its line is down, and not that no power reaches it.

@@ -37,7 +37,7 @@ A storm brings down five lines, at 22:00, 23:30, 01:00, 02:30 and 04:00. Their k
 | `[×5]` | Has the crew on it |
 | `(!!)`, `(×5)` | Is booked, before and after it falls |
 
-You have one crew, which takes 20 minutes over a line and can't be recalled. It won't go to a line with both ends lit, so you may have to open a switch first. While it works, you can't close a switch that would light both ends. Mending a line lights nothing by itself. The morning report counts the lines mended.
+You have one crew, which takes 20 minutes over a line and can't be recalled. It won't go to a line with both ends lit, so you may have to open a switch first, and the refusal names the end that costs you less. While it works, you can't close a switch that would light both ends. Mending a line lights nothing by itself. The morning report counts the lines mended.
 
 To keep your hands on the throttle, book the crew ahead: while a strike is the one forecast, its key books the crew for its line. There's one booking at most, so a new one replaces it, and `0` cancels it. Until the line falls, you can still send the crew elsewhere. It takes up its booking by itself, as the line falls or, if it's busy then, as it finishes. If both ends are still lit, it waits, and starts the moment that one goes dark. From there it's an ordinary mend.
 
@@ -63,6 +63,7 @@ These hold for every sequence of commands and ticks. No command, tick, restart o
   - If it says to open a switch, that's the newest, and a district would otherwise trip within 30 minutes.
   - The crew key that it picks is the lowest that would send the crew to a line with one lit end, in time to mend it by dawn.
 - **Messages.** A refusal, or the news that a generator is running, goes as soon as it stops being true. A message that's still true stays for 20 minutes, or until another takes its place. An empty row stays empty until there's a new refusal or event.
+- **The end to open.** When the crew is refused because both ends are live, the end that's picked for you to open is never Alder Quay. Opening it stops no more generators than opening the other would. On a tie it darkens no more homes, and on a second tie it has the earlier letter.
 - **The valve.** A valve blows exactly when the needle swings to the top. The generator that's giving the most loses half its output, and the needle returns to the middle.
 - **Pauses.** Nothing in the night changes while the clock is stopped, unless you start again or change the storm.
 

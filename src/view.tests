@@ -821,7 +821,10 @@ fn is_true_of(night: Night, line: Str) -> Bool {
   }
 
   if line.starts_with("Both ends are live") {
-    return night.grid.lit.count(district => line.contains(district.title)) == 2
+    return night.grid.fallen.any(each => {
+      night.grid.lit_ends(each) == 2
+        and [each.from, each.to].any(end => line.ends_with("Open {end.title} first."))
+    })
   }
 
   // Any other message has to tell of the past.
@@ -1157,7 +1160,7 @@ test "a line that's live at both ends is mended by opening one, and then carries
   player.light_by("02:50", loop_route)
   expect player.app.night.grid.lit == loop_route
   player.press("5")
-  expect player.message() == "Both ends are live. Open Bellfoot or Foxglove first."
+  expect player.message() == "Both ends are live. Open Foxglove first."
   player.press("F")
   expect player.message() == ""
   player.press("5")
@@ -1278,7 +1281,7 @@ test "a booking darkens nothing in a loop, and the crew starts when I open an en
   expect player.message() == "The line b–c fell!" and player.app.night.grid.lit == loop_route
   expect player.screen().contains("Bellfoot  (×9)c Cockle Bay") and player.forecast() == ""
   player.press("9")
-  expect player.message() == "Both ends are live. Open Bellfoot or Cockle Bay first."
+  expect player.message() == "Both ends are live. Open Cockle Bay first."
 
   player.press("C")
   expect player.message() == "" and player.forecast() == "Crew on b–c until 04:30."
@@ -1325,7 +1328,7 @@ fn hasty_command(edit rng: random.Rng) -> app.Command {
 // Lights much of the city on either side of each strike, faster than it can trip, so that lines
 // fall out of lit loops. It calls `check` after each of those keys and ticks.
 fn play_hasty_nights(check: fn(App)) {
-  for seed in 0..27 {
+  for seed in 0..90 {
     var app = App.new(Storm(seed % 9 + 1)), rng = random.new(seed)
     app.resume()
     for strike in Strike.all {
