@@ -1370,3 +1370,49 @@ test "opening an end that a refusal names never leaves me less than opening the 
   expect District.all.filter(each => not named_ends.has(each))
     == [:alder_quay, :dyers_row, :highspire]
 }
+
+const start_gasworks = "Power has reached Gasworks. Press 2 to start it."
+
+const gasworks_reached: List<Move> = [
+  ("20:00", full),
+  ("20:20", "a"),
+  ("20:45", "e"),
+  ("20:58", "d"),
+]
+
+test "the coach holds back a generator until its warm-up would trip nothing" {
+  var player = after_moves(gasworks_reached)
+  player.expect_coach("20:58", "21:01", "Close a switch marked › as the needle swings high.")
+  player.expect_coach("21:02", "21:02", start_gasworks)
+  player.press("2")
+  player.wait_until("21:32")
+  expect player.app.night.grid.lit == [:alder_quay, :eelmarket, :dyers_row]
+}
+
+test "a generator's key starts it even while the coach holds it back" {
+  var player = after_moves(gasworks_reached + [("20:58", "2")])
+  expect player.screen().contains("ready in 20 min")
+  player.wait_until("21:07")
+  expect player.message() == "The needle hit bottom. Dyers Row tripped!"
+}
+
+test "the coach stops asking for a generator once it couldn't be running before dawn" {
+  var player =
+    after_moves([("20:00", up.repeat(14)), ("20:20", "a"), ("20:45", "e"), ("21:10", "d")])
+  player.expect_coach("05:39", "05:39", start_gasworks)
+  player.expect_coach(
+    "05:40",
+    "05:40",
+    "Throttle up, and close a switch marked › as the needle swings high.",
+  )
+}
+
+test "the coach doesn't ask for a generator that a strike would cut off before it's ready" {
+  // Storm 5 brings down d–e at 22:00.
+  moves: List<Move> = gasworks_reached + [("21:25", down.repeat(7))]
+  var player = after_moves(moves, storm: 5)
+  player.expect_coach("21:39", "21:39", start_gasworks)
+  player.wait_until("21:40")
+  expect player.coach().contains("a switch marked ›")
+  expect after_moves(moves + [("21:40", "")]).coach() == start_gasworks
+}
