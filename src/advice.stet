@@ -142,16 +142,42 @@ fn wording_of(warning: Warning, night: Night) -> Text {
 
 // Something that it would pay to do now.
 fn opening(night: Night) -> Text? {
-  for generator in night.generators {
-    plant = generator.plant
-    if generator.state is :off and night.grid.is_lit(plant.district) {
-      return "Power has reached {plant.title}. Press {plant.key} to start it."
-    }
+  if plant_to_start(night) is some(plant) {
+    return "Power has reached {plant.title}. Press {plant.key} to start it."
   }
 
   if night.grid.lit.size >= coached_districts or night.needle < lowest_cue { return none }
   district = try ready_districts(night).first_where(each => would_hold(night, each))
   "Now! Press {district.key} to light {district.title}."
+}
+
+fn plant_to_start(night: Night) -> Plant? {
+  // Doing just as the coach says trips nothing, and gets the generator running.
+  claim if result is some(plant) {
+    night.generator(plant).state is :off
+      and after_starting(night, plant) is some(started)
+      and holds_for(started, 30)
+      and runs_before_dawn(started, plant)
+  }
+
+  Plant.all.first_where(plant => {
+    night.generator(plant).state is :off and night.grid.is_lit(plant.district)
+  })
+}
+
+// The night just after this generator's key is pressed, unless that's refused.
+fn after_starting(night: Night, plant: Plant) -> Night? {
+  var next = copy night
+  next.start_generator(plant) catch _ { return none }
+  next
+}
+
+// With no key pressed, this generator is running at some time before 06:00.
+spec fn runs_before_dawn(night: Night, plant: Plant) -> Bool {
+  decreases night_minutes - night.minute
+
+  if night.is_over() { return false }
+  night.generator(plant).state is :running or runs_before_dawn(after_one_tick(night), plant)
 }
 
 fn general_advice(night: Night) -> Text {

@@ -1416,3 +1416,56 @@ test "the coach doesn't ask for a generator that a strike would cut off before i
   expect player.coach().contains("a switch marked ›")
   expect after_moves(moves + [("21:40", "")]).coach() == start_gasworks
 }
+
+// Calls `check` with the coach's line in each minute of some erratic nights, calm and stormy.
+fn hear_coach_in_erratic_nights(check: fn(App, Str)) {
+  for seed in 0..60 {
+    var app = App.new(Storm.of(seed % 10)), rng = random.new(seed)
+    app.resume()
+    while not app.night.is_over() {
+      for command in erratic_commands(app.night, edit rng) { app.obey(command) }
+      check(app, advice.for_player(app.night, app.selected).text)
+      app.tick()
+    }
+  }
+}
+
+// Whether a district trips within 30 minutes and by dawn, if I press nothing.
+fn trips_if_left(app: App) -> Bool {
+  var idle = copy app.night
+  for _ in 0..min(30, night_minutes - idle.minute) {
+    if idle.tick().any(event => event is :tripped(_, _)) { return true }
+  }
+
+  false
+}
+
+// Whether this generator's key alone gets it running before 06:00, with no trip in 30 minutes.
+fn is_worth_starting(app: App, plant: Plant) -> Bool {
+  if app.night.generator(plant).state is not :off { return false }
+  var obedient = copy app
+  obedient.obey(:select(plant))
+  if obedient.selected != plant or trips_if_left(obedient) { return false }
+  while obedient.phase is :playing {
+    if obedient.night.generator(plant).state is :running { return true }
+    obedient.tick()
+  }
+
+  false
+}
+
+test "the coach asks for the lowest-numbered generator that's worth starting, and for no other" {
+  var asked_for = Set<Plant>(), passed_over = 0
+  hear_coach_in_erratic_nights((app, line) => {
+    named = Plant.all.first_where(plant => line.ends_with("Press {plant.key} to start it."))
+    is_safe = app.night.needle.abs() < 600
+    expect named == Plant.all.first_where(plant => is_safe and is_worth_starting(app, plant))
+    some(plant) = named else return
+    asked_for.add(plant)
+    passed_over += app.night.generators[..Int(plant)].count(
+      each => each.state is :off and app.night.grid.is_lit(each.plant.district)
+    )
+  })
+
+  expect asked_for.size == 3 and passed_over > 0
+}
