@@ -2,6 +2,7 @@
 
 ## Open questions
 - What should a booking do when its line falls with both ends still lit, as in a loop? The crew can't go (rule 11), and a booking darkens nothing (rule 13). For now it waits, with only the map's mark to say so, and the crew starts the moment that an end goes dark. So a switch that's opened just to shed load can then be refused for 20 minutes. The booking could lapse instead.
+- Should the coach ask for a generator that a strike, or a trip more than 30 minutes off, would stop while it warms up? For now it doesn't: "would be running before 06:00" is played out with no key pressed. So in storm 5, where d–e falls at 22:00, it stops asking for the Gasworks at 21:40. It could go by the clock alone instead.
 
 ## Rules that must always hold
 1. A district is lit only while whole, closed lines connect it to the mill, which is always running.
@@ -19,6 +20,7 @@
 13. A booking lights nothing and darkens nothing, and no switch is refused for it before the crew starts work.
 14. The crew works only on a fallen line that I sent it to or booked it for, one at a time, and each mend takes exactly 20 ticks.
 15. A refusal of the crew never names the end that stops more generators, and never names Alder Quay.
+16. When the coach says to start a generator, and I do just that, nothing trips in the next 30 minutes.
 
 ## Other rules
 - There's one grid, with one needle and no islands. The Old Mill never stops, and any other generator stops if it loses its path to the mill. So opening Alder Quay darkens everything, even a district beside a running Gasworks.
@@ -35,8 +37,10 @@
 - A switch that would light both ends of the crew's line isn't marked ›, and that refusal comes before any other. Next, one whose lit neighbors are all across fallen lines is told that its line is down, and not that no power reaches it.
 - The desk forecasts the next strike from the start of the night, and only that strike's line is marked as threatened. The forecast ends with the key that books the crew, or with "Crew booked." while that line is booked. The crew's line keeps its key on the map, and a booked line's mark is in parentheses, before and after it falls.
 - The safe band is the middle 60% of the dial. Outside it the player is warned, and on the low side the windows flicker, but nothing trips until the needle gets to an end.
+- A trip is coming if, with no key pressed, a district would trip within 30 minutes and by dawn.
+- The coach asks for a generator to be started only if that would leave no trip coming, and it would be running before 06:00 with no other key pressed. It names the lowest number that fits, and otherwise goes on to its other advice. The key starts a generator either way.
 - When the needle is outside the safe band and isn't coming back, the coach asks for the selected generator's throttle, if it's running and can move the right way. Otherwise it names the lowest-numbered generator that fits. One that's warming up isn't running.
-- With a low needle and no throttle to raise, the coach says to open the newest district if, with no key pressed, one would trip within 30 minutes and by dawn. Otherwise it says that it will hold. With a high needle and no throttle to lower, it says that the generators are slowing down.
+- With a low needle and no throttle to raise, the coach says to open the newest district if a trip is coming. Otherwise it says that it will hold. With a high needle and no throttle to lower, it says that the generators are slowing down.
 - Inside the safe band, the coach's line about closing a switch begins "Throttle up" only while a running generator's throttle is under 100%.
 - Where the coach would speak of a switch marked › and none is, it gives the lowest key that would send the crew to a line with one lit end. Failing that, as on the calm night, or from 05:41, when no mend can be done by dawn, it says "Nothing to close yet." The key still sends the crew after 05:40.
 - The coach's look ahead includes strikes, mends and the booking, but only a trip counts as a trip. So a strike can darken a district that it has just cued, or after it has said that it will hold.

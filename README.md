@@ -61,6 +61,7 @@ These hold for every sequence of commands and ticks. No command, tick, restart o
   - It says that there's no power to spare, or that the generators are slowing down, only when no running generator's throttle can be moved to help.
   - If it says that it will hold and you press nothing, no district trips in the next 30 minutes, and only a strike darkens one.
   - If it says to open a switch, that's the newest, and a district would otherwise trip within 30 minutes.
+  - If it says to start a generator and you press just that key, no district trips in the next 30 minutes, and the generator is running before 06:00.
   - The crew key that it picks is the lowest that would send the crew to a line with one lit end, in time to mend it by dawn.
 - **Messages.** A refusal, or the news that a generator is running, goes as soon as it stops being true. A message that's still true stays for 20 minutes, or until another takes its place. An empty row stays empty until there's a new refusal or event.
 - **The end to open.** When the crew is refused because both ends are live, the end that's picked for you to open is never Alder Quay. Opening it stops no more generators than opening the other would. On a tie it darkens no more homes, and on a second tie it has the earlier letter.

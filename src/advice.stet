@@ -151,6 +151,7 @@ fn opening(night: Night) -> Text? {
   "Now! Press {district.key} to light {district.title}."
 }
 
+// The lowest-numbered generator that's worth starting now.
 fn plant_to_start(night: Night) -> Plant? {
   // Doing just as the coach says trips nothing, and gets the generator running.
   claim if result is some(plant) {
@@ -161,7 +162,10 @@ fn plant_to_start(night: Night) -> Plant? {
   }
 
   Plant.all.first_where(plant => {
-    night.generator(plant).state is :off and night.grid.is_lit(plant.district)
+    night.generator(plant).state is :off
+      and after_starting(night, plant) is some(started)
+      and not is_trip_coming(started)
+      and will_warm_up(started, plant)
   })
 }
 
@@ -174,10 +178,26 @@ fn after_starting(night: Night, plant: Plant) -> Night? {
 
 // With no key pressed, this generator is running at some time before 06:00.
 spec fn runs_before_dawn(night: Night, plant: Plant) -> Bool {
-  decreases night_minutes - night.minute
+  runs_within(night, plant, night_minutes - night.minute)
+}
 
-  if night.is_over() { return false }
-  night.generator(plant).state is :running or runs_before_dawn(after_one_tick(night), plant)
+spec fn runs_within(night: Night, plant: Plant, minutes: Int) -> Bool {
+  if minutes <= 0 or night.is_over() { return false }
+  night.generator(plant).state is :running or runs_within(after_one_tick(night), plant, minutes - 1)
+}
+
+// Plays ahead on a copy, since a strike or a trip can stop a generator before it's ready.
+fn will_warm_up(night: Night, plant: Plant) -> Bool {
+  claim if result { runs_before_dawn(night, plant) }
+
+  var future = copy night
+  while future.generator(plant).state is :warming(_) and not future.is_over() {
+    invariant runs_before_dawn(night, plant) == runs_before_dawn(future, plant)
+
+    _ = future.tick()
+  }
+
+  future.generator(plant).state is :running and not future.is_over()
 }
 
 fn general_advice(night: Night) -> Text {

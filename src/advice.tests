@@ -100,8 +100,16 @@ test "a high needle that has only just turned is no time to throttle up" {
   expect for_player(night, :old_mill).text == "The needle is still high, but it's coming back."
 }
 
-test "a generator that power has reached is pointed out" {
-  night = night_with([:alder_quay, :bellfoot, :cockle_bay])
+test "a generator that power has reached is pointed out, once the grid can carry its warm-up" {
+  expect plant_to_start(night_with([:alder_quay, :bellfoot, :cockle_bay])) is none
+
+  var night = night_at_full_throttle()
+  for (minute, district) in [(20, District.alder_quay), (45, :bellfoot), (75, :cockle_bay)] {
+    run_until(edit night, minute)
+    night.close_switch(district)
+  }
+
+  run_until(edit night, 100)
   expect for_player(night, :old_mill).text == "Power has reached Tide Race. Press 3 to start it."
 }
 

@@ -180,14 +180,14 @@ test "each minute of a night that's won can be drawn, and the player is kept inf
     expect frame.text().count("▼") == 1
   }
 
+  expect told.has("Power has reached Big Bess. Press 4 to start it.")
   expect told.has("Big Bess is running. Press 4 to take its throttle.")
   expect told.has("Every home is lit! Hold it steady. The city wakes at 04:00.")
   expect told.has("The kettles are going on. Keep up with them until 06:00.")
   expect frame.text().contains("▇☼") and frame.text().count(" homes") == 11
 }
 
-// The whole city is lit, and then every throttle is pushed until the needle leaves the safe band.
-fn night_pushed(nudge: Nudge) -> Night {
+fn night_all_lit() -> Night {
   var night = Night.new()
   while night.minute < 450 {
     if night.minute % 3 == 0 { follow_route(edit night, 500) }
@@ -195,6 +195,12 @@ fn night_pushed(nudge: Nudge) -> Night {
   }
 
   expect night.grid.lit.size == 11
+  night
+}
+
+// The whole city is lit, and then every throttle is pushed until the needle leaves the safe band.
+fn night_pushed(nudge: Nudge) -> Night {
+  var night = night_all_lit()
   for plant in Plant.all { push_throttle(edit night, plant, nudge) }
   while night.needle.abs() < 600 { _ = night.tick() }
   night
@@ -222,4 +228,20 @@ test "the coach asks for the selected generator, and then the lowest number that
   expect advice.for_player(night, :gasworks).text == "Too much power! Press 1, then ↓."
   push_throttle(edit night, :old_mill, :down)
   expect advice.for_player(night, :gasworks).text == "Too much power! Press 3, then ↓."
+}
+
+test "of two generators that are worth starting, the coach asks for the lower number first" {
+  var night = night_all_lit()
+
+  // Flicking these stops the Gasworks and the Tide Race.
+  for district in [District.dyers_row, :cockle_bay] {
+    night.open_switch(district)
+    night.close_switch(district)
+  }
+
+  for district in [District.highspire, :inkwell, :foxglove] { night.open_switch(district) }
+  for plant in Plant.all { push_throttle(edit night, plant, :up) }
+  expect advice.for_player(night, :old_mill).text.ends_with("Press 2 to start it.")
+  night.start_generator(:gasworks)
+  expect advice.for_player(night, :old_mill).text.ends_with("Press 3 to start it.")
 }

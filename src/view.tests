@@ -1455,17 +1455,36 @@ fn is_worth_starting(app: App, plant: Plant) -> Bool {
 }
 
 test "the coach asks for the lowest-numbered generator that's worth starting, and for no other" {
-  var asked_for = Set<Plant>(), passed_over = 0
+  var asked_for = Set<Plant>(), held_back = 0
   hear_coach_in_erratic_nights((app, line) => {
     named = Plant.all.first_where(plant => line.ends_with("Press {plant.key} to start it."))
     is_safe = app.night.needle.abs() < 600
     expect named == Plant.all.first_where(plant => is_safe and is_worth_starting(app, plant))
-    some(plant) = named else return
-    asked_for.add(plant)
-    passed_over += app.night.generators[..Int(plant)].count(
-      each => each.state is :off and app.night.grid.is_lit(each.plant.district)
-    )
+    if named is some(plant) {
+      asked_for.add(plant)
+    } else if is_safe {
+      held_back += app.night.generators.count(each => {
+        each.state is :off and app.night.grid.is_lit(each.plant.district)
+      })
+    }
   })
 
-  expect asked_for.size == 3 and passed_over > 0
+  expect asked_for.size > 1 and held_back > 0
+}
+
+test "the coach passes over a generator that isn't worth starting, to one that is" {
+  // Storm 4 brings down a–e at 23:30, which cuts off the Gasworks.
+  var player = after_moves(
+    [
+      ("20:00", full),
+      ("20:20", "a"),
+      ("20:45", "b"),
+      ("21:15", "c"),
+      ("21:40", down.repeat(5)),
+      ("23:29", "ed"),
+    ],
+    storm: 4,
+  )
+  expect player.app.night.grid.is_lit(:dyers_row)
+  player.expect_coach("23:29", "23:29", "Power has reached Tide Race. Press 3 to start it.")
 }
