@@ -1488,3 +1488,29 @@ test "the coach passes over a generator that isn't worth starting, to one that i
   expect player.app.night.grid.is_lit(:dyers_row)
   player.expect_coach("23:29", "23:29", "Power has reached Tide Race. Press 3 to start it.")
 }
+
+const recovering = "The needle is coming back. Let it recover."
+
+test "a needle that's rising just before a trip isn't left to recover" {
+  var player =
+    after_moves([("20:00", full), ("20:20", "a"), ("20:23", "b"), ("20:25", down.repeat(20))])
+  player.expect_coach("20:29", "20:29", "Too little power! Throttle up, or Alder Quay will trip.")
+  expect player.app.night.next_needle() > player.app.night.needle
+  player.press(full)
+  expect player.coach() == recovering
+  player.wait_until("20:59")
+  expect player.app.night.grid.is_lit(:alder_quay)
+}
+
+test "with no trip coming, a call for more throttle doesn't say that a district will trip" {
+  var player = after_moves([("20:00", up.repeat(10)), ("20:20", "a"), ("20:35", "b")])
+  player.expect_coach("20:41", "20:41", "Too little power! Throttle up.")
+  player.expect_coach("20:47", "20:47", recovering)
+}
+
+test "with no trip coming, nor does a call for another generator's throttle" {
+  var player = after_moves(gasworks_reached + [("21:02", "{down}2")])
+  player.wait_until("21:08")
+  expect not trips_if_left(player.app)
+  expect player.coach() == "Too little power! Press 1, then ↑."
+}
