@@ -57,8 +57,13 @@ fn warning_for(night: Night, selected: Plant) -> Warning? {
     }
   }
 
-  // "It will hold" is a promise, and a switch is only given up to save a trip.
-  claim if result is some(:holding) { holds_for(night, 30) }
+  // "It will hold" and "Let it recover" are promises, "will trip" is no false alarm, and a switch
+  // is only given up to save a trip.
+  claim if result is some(:holding | :recovering) { holds_for(night, 30) }
+  claim if result is some(:throttle_up(_) | :select_to_throttle_up(_, _)) {
+    not holds_for(night, 30)
+  }
+
   claim if result is some(:shed(newest)) {
     not holds_for(night, 30) and night.grid.lit.last() == newest
   }

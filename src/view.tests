@@ -1514,3 +1514,18 @@ test "with no trip coming, nor does a call for another generator's throttle" {
   expect not trips_if_left(player.app)
   expect player.coach() == "Too little power! Press 1, then ↑."
 }
+
+test "the coach speaks of a trip exactly while the needle is low and one is coming" {
+  var trips_while_rising = 0, calls_with_no_trip = 0
+  hear_coach_in_erratic_nights((app, line) => {
+    is_low = app.night.needle <= -600
+    is_in_danger = is_low and trips_if_left(app)
+    is_rising = app.night.next_needle() > app.night.needle
+    expect line.contains("trip") == is_in_danger
+    expect (line == recovering) == (is_low and is_rising and not is_in_danger)
+    if is_in_danger and is_rising { trips_while_rising += 1 }
+    if line.starts_with("Too little power!") and not is_in_danger { calls_with_no_trip += 1 }
+  })
+
+  expect trips_while_rising > 0 and calls_with_no_trip > 0
+}
