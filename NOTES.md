@@ -20,7 +20,8 @@
 13. A booking lights nothing and darkens nothing, and no switch is refused for it before the crew starts work.
 14. The crew works only on a fallen line that I sent it to or booked it for, one at a time, and each mend takes exactly 20 ticks.
 15. A refusal of the crew never names the end that stops more generators, and never names Alder Quay.
-16. When the coach says to start a generator, and I do just that, nothing trips in the next 30 minutes.
+16. When the coach says to start a generator or to let the needle recover, and I do just that, nothing trips in the next 30 minutes.
+17. A warning says that a district will trip only when a trip is coming.
 
 ## Other rules
 - There's one grid, with one needle and no islands. The Old Mill never stops, and any other generator stops if it loses its path to the mill. So opening Alder Quay darkens everything, even a district beside a running Gasworks.
@@ -39,7 +40,9 @@
 - The safe band is the middle 60% of the dial. Outside it the player is warned, and on the low side the windows flicker, but nothing trips until the needle gets to an end.
 - A trip is coming if, with no key pressed, a district would trip within 30 minutes and by dawn.
 - The coach asks for a generator to be started only if that would leave no trip coming, and it would be running before 06:00 with no other key pressed. It names the lowest number that fits, and otherwise goes on to its other advice. The key starts a generator either way.
+- A low needle counts as coming back only if it rises in the next minute and no trip is coming. A high one just has to fall in the next minute.
 - When the needle is outside the safe band and isn't coming back, the coach asks for the selected generator's throttle, if it's running and can move the right way. Otherwise it names the lowest-numbered generator that fits. One that's warming up isn't running.
+- A call for more throttle ends with "or … will trip" only while a trip is coming. It names the newest district, even if a strike will darken that one first and leave an older one to trip.
 - With a low needle and no throttle to raise, the coach says to open the newest district if a trip is coming. Otherwise it says that it will hold. With a high needle and no throttle to lower, it says that the generators are slowing down.
 - Inside the safe band, the coach's line about closing a switch begins "Throttle up" only while a running generator's throttle is under 100%.
 - Where the coach would speak of a switch marked › and none is, it gives the lowest key that would send the crew to a line with one lit end. Failing that, as on the calm night, or from 05:41, when no mend can be done by dawn, it says "Nothing to close yet." The key still sends the crew after 05:40.

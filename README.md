@@ -59,7 +59,8 @@ These hold for every sequence of commands and ticks. No command, tick, restart o
 - **Advice.** These hold whenever the coach gives such advice. That it gives the right advice at the right time is only tested.
   - When a warning asks for more or less throttle, that generator is running, and its throttle can move that way.
   - It says that there's no power to spare, or that the generators are slowing down, only when no running generator's throttle can be moved to help.
-  - If it says that it will hold and you press nothing, no district trips in the next 30 minutes, and only a strike darkens one.
+  - If it says that it will hold, or to let the needle recover, and you press nothing, no district trips in the next 30 minutes, and only a strike darkens one.
+  - A call for more throttle warns of a trip exactly when, with no key pressed, one would come within 30 minutes and by dawn.
   - If it says to open a switch, that's the newest, and a district would otherwise trip within 30 minutes.
   - If it says to start a generator and you press just that key, no district trips in the next 30 minutes, and the generator is running before 06:00.
   - The crew key that it picks is the lowest that would send the crew to a line with one lit end, in time to mend it by dawn.
@@ -75,7 +76,7 @@ The proofs don't cover reading the keys, or the words on the screen. They take a
 - Exactly how far the needle moves in a minute, and how far a blown valve moves a throttle.
 - That each key reaches the right switch, generator or strike, that `0` reaches the booking, and that a tick comes with every 300 ms of play, whatever the pauses.
 - That a booking stands when you send the crew elsewhere, and that closing a switch, choosing a generator or moving a throttle leaves the crew and its booking alone.
-- Which advice the coach gives, and which generator it picks when several would do. That includes "Now!", whether to throttle up or down, and "The needle is coming back". That line and the arrows beside the needle look just one minute ahead.
+- Which advice the coach gives, and which generator it picks when several would do. That includes "Now!", whether to throttle up or down, and whether the needle is coming back. Like the arrows beside it, that looks just one minute ahead for the needle's direction.
 - Which event or refusal is shown when several apply, and that a message's words match the condition that keeps it on the screen.
 - The balance of the game. A simulated player who reacts once a second lights the whole city with no trips, and 30 who mash keys all do worse. In each storm, one with a plan for it lights the whole city, though not always without a trip, and 30 who mash keys do worse, whether or not they book the crew.
 - That the calm night scores as it did before there were storms, in nine nights whose scores are pinned.

@@ -20,10 +20,10 @@ const minutes_to_look_ahead = 30
 
 // What to say about a needle that's outside the safe band.
 type Warning =
-  // The needle is low.
+  // The needle is low. A district is `at_risk` only while a trip is coming.
   | recovering
-  | throttle_up(newest: District)
-  | select_to_throttle_up(Plant, newest: District)
+  | throttle_up(at_risk: District?)
+  | select_to_throttle_up(Plant, at_risk: District?)
   | shed(newest: District)
   | holding
   // The needle is high.
@@ -60,8 +60,8 @@ fn warning_for(night: Night, selected: Plant) -> Warning? {
   // "It will hold" and "Let it recover" are promises, "will trip" is no false alarm, and a switch
   // is only given up to save a trip.
   claim if result is some(:holding | :recovering) { holds_for(night, 30) }
-  claim if result is some(:throttle_up(_) | :select_to_throttle_up(_, _)) {
-    not holds_for(night, 30)
+  claim if result is some(:throttle_up(at_risk) | :select_to_throttle_up(_, at_risk)) {
+    (at_risk is none) == holds_for(night, 30)
   }
 
   claim if result is some(:shed(newest)) {
@@ -79,13 +79,13 @@ fn warning_for(night: Night, selected: Plant) -> Warning? {
 
   match zone_of(night.needle) {
     :safe => none
-    :low if night.next_needle() > night.needle => :recovering
     :low => {
-      newest = night.grid.lit.last() else panic("the needle stayed low, though nothing drew power")
+      at_risk = if is_trip_coming(night) { night.grid.lit.last() } else { none }
+      if at_risk is none and night.next_needle() > night.needle { return :recovering }
       match plant_to_throttle(night, selected, :up) {
-        some(plant) if plant == selected => :throttle_up(newest)
-        some(plant) => :select_to_throttle_up(plant, newest)
-        none => if is_trip_coming(night) { :shed(newest) } else { :holding }
+        some(plant) if plant == selected => :throttle_up(at_risk)
+        some(plant) => :select_to_throttle_up(plant, at_risk)
+        none => if at_risk is some(newest) { :shed(newest) } else { :holding }
       }
     }
     :high if night.next_needle() < night.needle => :settling
@@ -129,8 +129,10 @@ spec fn holds_for(night: Night, minutes: Int) -> Bool {
 fn wording_of(warning: Warning, night: Night) -> Text {
   match warning {
     :recovering => "The needle is coming back. Let it recover."
-    :throttle_up(newest) => "Too little power! Throttle up, or {newest.title} will trip."
-    :select_to_throttle_up(plant, newest) =>
+    :throttle_up(none) => "Too little power! Throttle up."
+    :throttle_up(some(newest)) => "Too little power! Throttle up, or {newest.title} will trip."
+    :select_to_throttle_up(plant, none) => "Too little power! Press {plant.key}, then ↑."
+    :select_to_throttle_up(plant, some(newest)) =>
       "Too little power! Press {plant.key}, then ↑, or {newest.title} will trip."
     :shed(newest) => {
       capital = newest.key.upper_ascii()
@@ -266,11 +268,13 @@ fn would_hold(night: Night, district: District) -> Bool {
 // Plays ahead on a copy, with no key pressed.
 fn is_trip_coming(night: Night) -> Bool {
   claim result == not holds_for(night, minutes_to_look_ahead)
+  claim if result { not night.grid.lit.is_empty() }
 
   var future = copy night
   for minute in 0..minutes_to_look_ahead {
     invariant holds_for(night, minutes_to_look_ahead)
       == holds_for(future, minutes_to_look_ahead - minute)
+    invariant future.grid.lit.size <= night.grid.lit.size
 
     if future.is_over() { break }
     if future.tick().any(event => event is :tripped(_, _)) { return true }

@@ -555,17 +555,19 @@ test "the coach points past a generator whose throttle is shut, to one that can 
 }
 
 test "the coach points past a generator that's warming up, to one that can be throttled up" {
+  (presses, time, ending) = each((6, "21:16", "."), (8, "21:12", ", or Dyers Row will trip."))
   var player = after_moves([
     ("20:00", full),
     ("20:20", "a"),
     ("20:45", "e"),
-    ("21:00", down.repeat(6)),
+    ("21:00", down.repeat(presses)),
     ("21:05", "d2"),
   ])
-  player.wait_until("21:16")
-  expect player.coach() == "Too little power! Press 1, then ↑, or Dyers Row will trip."
+  player.wait_until(time)
+  expect trips_if_left(player.app) == (presses == 8)
+  expect player.coach() == "Too little power! Press 1, then ↑{ending}"
   player.press("1")
-  expect player.coach() == "Too little power! Throttle up, or Dyers Row will trip."
+  expect player.coach() == "Too little power! Throttle up{ending}"
 }
 
 test "with every throttle shut, the coach says that the generators are slowing down" {
