@@ -1531,3 +1531,16 @@ test "the coach speaks of a trip exactly while the needle is low and one is comi
 
   expect trips_while_rising > 0 and calls_with_no_trip > 0
 }
+
+test "the desk says that a booked crew is waiting, until it starts or I cancel" {
+  forecast = "The line e–i falls at 23:30. 6 books the crew."
+  var player = after_moves([("21:00", "5"), ("21:59", "abcgfh")], storm: 1)
+  expect player.forecast() == "The line b–f falls at 22:00. Crew booked."
+  player.wait_until("22:00")
+  expect player.figures(:highspire).starts_with("wait") and player.message() == "The line b–f fell!"
+  expect player.forecast() == "{forecast} Crew awaits a dark end."
+
+  (key, crew) = each(("F", " Crew on b–f until 22:20."), ("0", ""))
+  player.press(key)
+  expect player.forecast() == "{forecast}{crew}"
+}
