@@ -1544,3 +1544,21 @@ test "the desk says that a booked crew is waiting, until it starts or I cancel" 
   player.press(key)
   expect player.forecast() == "{forecast}{crew}"
 }
+
+test "the desk says that the crew awaits exactly while opening a switch would set it to work" {
+  var waits = 0
+  play_hasty_nights(app => {
+    would_start = app.night.repair is none and app.night.grid.lit.any(district => {
+      var opened = copy app.night
+      opened.open_switch(district)
+      opened.repair is not none
+    })
+
+    var row = Frame.new((80, 1))
+    desk.draw_forecast(edit row, 0, app.night)
+    expect row.text().contains("Crew awaits a dark end.") == would_start
+    if would_start { waits += 1 }
+  })
+
+  expect waits > 0
+}
