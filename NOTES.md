@@ -1,7 +1,6 @@
 # Notes
 
 ## Open questions
-- What should a booking do when its line falls with both ends still lit, as in a loop? The crew can't go (rule 11), and a booking darkens nothing (rule 13). For now it waits, with only the map's mark to say so, and the crew starts the moment that an end goes dark. So a switch that's opened just to shed load can then be refused for 20 minutes. The booking could lapse instead.
 - Should the coach ask for a generator that a strike, or a trip more than 30 minutes off, would stop while it warms up? For now it doesn't: "would be running before 06:00" is played out with no key pressed. So in storm 5, where d–e falls at 22:00, it stops asking for the Gasworks at 21:40. It could go by the clock alone instead.
 
 ## Rules that must always hold
@@ -35,6 +34,7 @@
 - When both ends are lit, the refusal names one to open: the one whose opening would stop fewer generators, running or warming up, or else darken fewer homes, or else the earlier letter. The name follows the grid while the message is up.
 - The forecast strike's key books the crew for its line, in place of any other booking, even one whose line is already down. 0 cancels the booking, and never recalls the crew. Sending the crew elsewhere, or being refused, leaves the booking as it is. A fresh night has none.
 - The crew takes up its booking as soon as it's free, the line is down and one end is dark. That's at the end of a tick, after any mend, trip or strike, or at once when a switch is opened. It uses the booking up, and makes no news.
+- A booking whose line is down with both ends lit goes on waiting. While the crew is free, the desk then says "Crew awaits a dark end." where it would say "Crew on…". So a switch that's opened just to shed load can start the crew, and be refused for 20 minutes.
 - A switch that would light both ends of the crew's line isn't marked ›, and that refusal comes before any other. Next, one whose lit neighbors are all across fallen lines is told that its line is down, and not that no power reaches it.
 - The desk forecasts the next strike from the start of the night, and only that strike's line is marked as threatened. The forecast ends with the key that books the crew, or with "Crew booked." while that line is booked. The crew's line keeps its key on the map, and a booked line's mark is in parentheses, before and after it falls.
 - The safe band is the middle 60% of the dial. Outside it the player is warned, and on the low side the windows flicker, but nothing trips until the needle gets to an end.

@@ -39,7 +39,7 @@ A storm brings down five lines, at 22:00, 23:30, 01:00, 02:30 and 04:00. Their k
 
 You have one crew, which takes 20 minutes over a line and can't be recalled. It won't go to a line with both ends lit, so you may have to open a switch first, and the refusal names the end that costs you less. While it works, you can't close a switch that would light both ends. Mending a line lights nothing by itself. The morning report counts the lines mended.
 
-To keep your hands on the throttle, book the crew ahead: while a strike is the one forecast, its key books the crew for its line. There's one booking at most, so a new one replaces it, and `0` cancels it. Until the line falls, you can still send the crew elsewhere. It takes up its booking by itself, as the line falls or, if it's busy then, as it finishes. If both ends are still lit, it waits, and starts the moment that one goes dark. From there it's an ordinary mend.
+To keep your hands on the throttle, book the crew ahead: while a strike is the one forecast, its key books the crew for its line. There's one booking at most, so a new one replaces it, and `0` cancels it. Until the line falls, you can still send the crew elsewhere. It takes up its booking by itself, as the line falls or, if it's busy then, as it finishes. If both ends are still lit, the desk says "Crew awaits a dark end.", and it starts the moment that one goes dark. From there it's an ordinary mend.
 
 ## What's proved
 These hold for every sequence of commands and ticks. No command, tick, restart or change of storm can panic or overflow a number, and every command and tick finishes. Drawing the board can't panic either.

@@ -1281,7 +1281,8 @@ test "a booking darkens nothing in a loop, and the crew starts when I open an en
   player.press("9")
   player.light_by("04:10", loop_route)
   expect player.message() == "The line b–c fell!" and player.app.night.grid.lit == loop_route
-  expect player.screen().contains("Bellfoot  (×9)c Cockle Bay") and player.forecast() == ""
+  expect player.screen().contains("Bellfoot  (×9)c Cockle Bay")
+  expect player.forecast() == "Crew awaits a dark end."
   player.press("9")
   expect player.message() == "Both ends are live. Open Cockle Bay first."
 
