@@ -245,3 +245,18 @@ test "of two generators that are worth starting, the coach asks for the lower nu
   night.start_generator(:gasworks)
   expect advice.for_player(night, :old_mill).text.ends_with("Press 3 to start it.")
 }
+
+test "the coach doesn't say to bring in another generator while the last one is warming up" {
+  // The other three are brought up to their capacity, and Big Bess makes way.
+  var night = night_all_lit()
+  for plant in Plant.all { push_throttle(edit night, plant, :up) }
+  for _ in 0..12 { night.nudge_throttle(:big_bess, :down) }
+  for _ in 0..60 { expect night.tick().is_empty() }
+
+  for district in [District.inkwell, :kiln_end] { night.open_switch(district) }
+  expect advice.for_player(night, :old_mill).text.ends_with("or bring in another.")
+  night.close_switch(:kiln_end)
+  night.start_generator(:big_bess)
+  expect advice.for_player(night, :old_mill).text
+    == "Your generators are flat out. Let the surges fade."
+}

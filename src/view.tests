@@ -1563,3 +1563,23 @@ test "the desk says that the crew awaits exactly while opening a switch would se
 
   expect waits > 0
 }
+
+const flat_out = "Your generators are flat out. Let the surges fade."
+const bring_in_another = "Your generators are flat out. Let the surges fade, or bring in another."
+
+test "being flat out doesn't hide the coach's request for the crew" {
+  var player = after_moves(
+    [("20:00", full), ("20:25", "a"), ("20:45", "b"), ("21:15", "c3"), ("21:40", "e")],
+    storm: 3,
+  )
+  player.expect_coach("21:48", "21:48", bring_in_another)
+  player.expect_coach("22:00", "22:00", "Press 5 to send the crew.")
+  expect player.app.night.supply() == player.app.night.capacity()
+}
+
+test "the coach says to bring in another generator only while one could be running before dawn" {
+  var player =
+    after_moves([("20:00", full), ("20:20", "a"), ("20:40", "b"), ("21:00", "e"), ("21:30", "c")])
+  player.expect_coach("05:39", "05:39", bring_in_another)
+  player.expect_coach("05:40", "05:40", flat_out)
+}
