@@ -1583,3 +1583,39 @@ test "the coach says to bring in another generator only while one could be runni
   player.expect_coach("05:39", "05:39", bring_in_another)
   player.expect_coach("05:40", "05:40", flat_out)
 }
+
+// The lowest key that would start a mend beside a lit district, to be done by dawn.
+fn useful_crew_key(night: Night) -> Char? {
+  Strike.all.first_where(strike => {
+    var sent = copy night
+    sent.send_crew(strike) catch _ { return false }
+    night.repair is none
+      and sent.repair is some(repair)
+      and repair.done_at <= 600
+      and night.grid.lit_ends(repair.line) == 1
+  })?.key
+}
+
+test "when I'm flat out, the coach still asks for the crew, and offers only a generator that I have" {
+  var lines = Set<Text>()
+  hear_coach_in_erratic_nights((app, line) => {
+    night = app.night
+    if night.supply() < night.capacity() or night.needle.abs() >= 600 { return }
+    if line.starts_with("Now!") or line.starts_with("Power has reached") { return }
+
+    lines.add(line)
+    if District.all.all(each => not night.is_ready(each)) and useful_crew_key(night) is some(key) {
+      expect line == "Press {key} to send the crew."
+      return
+    }
+
+    has_another = [(Plant.gasworks, 20), (:tide_race, 35), (:big_bess, 60)].any(((plant, wait)) => {
+      not night.grid.is_lit(plant.district) and night.minute + wait < 600
+    })
+
+    expect line == if has_another { bring_in_another } else { flat_out }
+  })
+
+  expect lines.has(bring_in_another) and lines.has(flat_out)
+  expect lines.any(line => line.contains("crew"))
+}
