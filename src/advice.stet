@@ -209,24 +209,34 @@ fn will_warm_up(night: Night, plant: Plant) -> Bool {
 
 fn general_advice(night: Night) -> Text {
   is_all_lit = night.grid.lit.size == District.all.size
+  is_flat_out = night.supply() == night.capacity()
   if night.grid.lit.is_empty() and night.generator(:old_mill).throttle < 25 {
     "Hold ↑ to throttle up the Old Mill."
   } else if is_all_lit and night.minute < morning_rush {
     "Every home is lit! Hold it steady. The city wakes at {time_of_day(morning_rush)}."
   } else if is_all_lit {
     "The kettles are going on. Keep up with them until {time_of_day(night_minutes)}."
-  } else if night.supply() == night.capacity() {
+  } else if ready_districts(night).is_empty() and strike_to_mend(night) is some(strike) {
+    "Press {strike.key} to send the crew."
+  } else if is_flat_out and night.generators.any(each => can_bring_in(night, each)) {
     "Your generators are flat out. Let the surges fade, or bring in another."
+  } else if is_flat_out {
+    "Your generators are flat out. Let the surges fade."
   } else if ready_districts(night).is_empty() {
-    match strike_to_mend(night) {
-      some(strike) => "Press {strike.key} to send the crew."
-      none => "Nothing to close yet."
-    }
+    "Nothing to close yet."
   } else if night.generators.any(each => can_throttle(each, :up)) {
     "Throttle up, and close a switch marked › as the needle swings high."
   } else {
     "Close a switch marked › as the needle swings high."
   }
+}
+
+// Whether it would pay to light this generator's district. After that, it's up to
+// `plant_to_start`.
+fn can_bring_in(night: Night, generator: Generator) -> Bool {
+  generator.state is :off
+    and not night.grid.is_lit(generator.plant.district)
+    and night.minute + generator.rating().warm_up_minutes < night_minutes
 }
 
 // The first strike whose key would send the crew to a line with one lit end, to mend it by dawn.
