@@ -47,7 +47,7 @@
 - Inside the safe band, the coach's line about closing a switch begins "Throttle up" only while a running generator's throttle is under 100%.
 - Where the coach would speak of a switch marked › or of being flat out, and no switch is marked, it gives the lowest key that would send the crew to a line with one lit end. Failing that, as on the calm night, or from 05:41, when no mend can be done by dawn, it says that the generators are flat out if they are, and otherwise "Nothing to close yet." The key still sends the crew after 05:40.
 - The line about being flat out ends with "or bring in another" only while a generator is off, its district is dark, and its warm-up would end before 06:00 if it began now. That goes by the clock alone.
-- The coach's look ahead includes strikes, mends and the booking, but only a trip counts as a trip. So a strike can darken a district that it has just cued, or after it has said that it will hold.
+- The coach's look ahead includes strikes, mends and the booking, but only a trip counts as a trip. So a strike can darken a district that it has just cued, or after it has said that it will hold or to let the needle recover.
 - The more generators are running, the less a given imbalance moves the needle.
 - One district trips in each minute that the needle is at the bottom. It earns nothing for that minute, and its switch can't be closed for the next 30. A switch that the player opened, or that only lost its feed, has no wait.
 - A district that's opened and closed again between two ticks becomes the newest, with no new surge.

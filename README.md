@@ -65,7 +65,7 @@ These hold for every sequence of commands and ticks. No command, tick, restart o
   - If it says to start a generator and you press just that key, no district trips in the next 30 minutes, and the generator is running before 06:00.
   - The crew key that it picks is the lowest that would send the crew to a line with one lit end, in time to mend it by dawn.
 - **Messages.** A refusal, or the news that a generator is running, goes as soon as it stops being true. A message that's still true stays for 20 minutes, or until another takes its place. An empty row stays empty until there's a new refusal or event.
-- **The end to open.** When the crew is refused because both ends are live, the end that's picked for you to open is never Alder Quay. Opening it stops no more generators than opening the other would. On a tie it darkens no more homes, and on a second tie it has the earlier letter.
+- **The end to open.** When the crew is refused because both ends are live, the end that's picked for you to open is never Alder Quay. Opening it stops no more generators than opening the other would. On a tie it darkens no more homes, and on a second tie it has the earlier letter. Counting those generators and homes is only tested.
 - **The valve.** A valve blows exactly when the needle swings to the top. The generator that's giving the most loses half its output, and the needle returns to the middle.
 - **Pauses.** Nothing in the night changes while the clock is stopped, unless you start again or change the storm.
 
@@ -76,11 +76,11 @@ The proofs don't cover reading the keys, or the words on the screen. They take a
 - Exactly how far the needle moves in a minute, and how far a blown valve moves a throttle.
 - That each key reaches the right switch, generator or strike, that `0` reaches the booking, and that a tick comes with every 300 ms of play, whatever the pauses.
 - That a booking stands when you send the crew elsewhere, and that closing a switch, choosing a generator or moving a throttle leaves the crew and its booking alone.
-- Which advice the coach gives, and which generator it picks when several would do. That includes "Now!", whether to throttle up or down, and whether the needle is coming back. Like the arrows beside it, that looks just one minute ahead for the needle's direction.
+- Which advice the coach gives, and which generator it picks when several would do. That includes "Now!", whether to throttle up or down, "bring in another", asking for the crew when you're flat out, and which way the needle is heading. For that last, the coach and the arrows beside the needle look just one minute ahead.
 - Which event or refusal is shown when several apply, and that a message's words match the condition that keeps it on the screen.
 - The balance of the game. A simulated player who reacts once a second lights the whole city with no trips, and 30 who mash keys all do worse. In each storm, one with a plan for it lights the whole city, though not always without a trip, and 30 who mash keys do worse, whether or not they book the crew.
 - That the calm night scores as it did before there were storms, in nine nights whose scores are pinned.
-- What the screen, the coach and the morning report say. In drawn nights, tests read the coach's line and the message row off the board, do as the warnings say, and check that each message is true. The code that centers the board, reads the keys and runs the timer isn't proved not to panic, since it goes through the terminal library. test/run.stet types into the built program.
+- What the screen, the coach and the morning report say. In drawn nights, tests read the coach's line, the message row and the desk, do as they say, and check that each message is true and that the desk tells of a waiting crew. The code that centers the board, reads the keys and runs the timer isn't proved not to panic, since it goes through the terminal library. test/run.stet types into the built program.
 - The colors. In xterm's 16 and 256 colors and in true color, under any sky, words have a contrast of at least 4.5 to 1, and the dim scenery 1.2 to 1. In eight random nights, no part of the board changes in color alone.
 
 ## The code

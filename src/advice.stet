@@ -178,6 +178,10 @@ fn plant_to_start(night: Night) -> Plant? {
 
 // The night just after this generator's key is pressed, unless that's refused.
 fn after_starting(night: Night, plant: Plant) -> Night? {
+  claim if result is some(started) {
+    started.is_after_starting(night, plant) and started.is_same_moment_as(night)
+  }
+
   var next = copy night
   next.start_generator(plant) catch _ { return none }
   next
@@ -231,8 +235,7 @@ fn general_advice(night: Night) -> Text {
   }
 }
 
-// Whether it would pay to light this generator's district. After that, it's up to
-// `plant_to_start`.
+// Whether this generator is only waiting for its district to be lit, and has time to warm up.
 fn can_bring_in(night: Night, generator: Generator) -> Bool {
   generator.state is :off
     and not night.grid.is_lit(generator.plant.district)
