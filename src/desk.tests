@@ -1,3 +1,5 @@
+import ./helpers/nights { night_with, run_for, set_throttle }
+
 // The dial's ends are in columns 9 and 69.
 test column_of {
   -1000 => 9
@@ -14,9 +16,8 @@ fn dial_of(night: Night) -> List<Text> {
 }
 
 test "a shortage takes the needle toward TRIP, and the dial says how large it is" {
-  var night = Night.new()
-  night.close_switch(:alder_quay)
-  for _ in 0..4 { _ = night.tick() }
+  var night = night_with([:alder_quay])
+  _ = run_for(edit night, 4)
   expect dial_of(night) == [
     "                 ‹‹‹‹ ▼",
     "   TRIP  █╍╍╍╍╍╍╍╍╍╍╍╍┃━━━━━━━━━━━━━━━━╋━━━━━━━━━━━━━━━━━╍╍╍╍╍╍╍╍╍╍╍╍█  BLOW",
@@ -26,8 +27,8 @@ test "a shortage takes the needle toward TRIP, and the dial says how large it is
 
 test "a surplus takes the needle toward BLOW" {
   var night = Night.new()
-  for _ in 0..20 { night.nudge_throttle(:old_mill, :up) }
-  for _ in 0..15 { _ = night.tick() }
+  set_throttle(edit night, :old_mill, 100)
+  _ = run_for(edit night, 15)
   expect dial_of(night) == [
     "                                                    ▼ ››",
     "   TRIP  █╍╍╍╍╍╍╍╍╍╍╍╍━━━━━━━━━━━━━━━━━╋━━━━━━━━━━━━┃━━━━╍╍╍╍╍╍╍╍╍╍╍╍█  BLOW",
@@ -37,7 +38,7 @@ test "a surplus takes the needle toward BLOW" {
 
 test "a needle that has just left the safe band isn't drawn on its solid line" {
   var night = Night.new()
-  for _ in 0..2 { night.nudge_throttle(:old_mill, :up) }
+  set_throttle(edit night, :old_mill, 10)
   while zone_of(night.needle) is :safe { _ = night.tick() }
   expect dial_of(Night.new())[1].char_list()[column_of(night.needle)] == '╍'
 }

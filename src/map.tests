@@ -1,7 +1,8 @@
+import ./helpers/nights { night_with, run_for }
+
 fn map_after(districts: [District], minutes: Int = 0) -> List<Text> {
-  var night = Night.new(), frame = Frame.new((80, 16))
-  for district in districts { night.close_switch(district) }
-  for _ in 0..minutes { _ = night.tick() }
+  var night = night_with(districts), frame = Frame.new((80, 16))
+  _ = run_for(edit night, minutes)
   draw(edit frame, night, :old_mill)
   frame.text().lines().map(line => "{line}")
 }
@@ -46,7 +47,7 @@ test "a switch that tripped counts down its wait, and is then marked as ready" {
 
 test "a storm's next line is marked, and so is each fallen one with its key, and the crew's" {
   var night = Night.new(2)
-  for _ in 0..300 { _ = night.tick() }
+  _ = run_for(edit night, 300)
   night.send_crew(:second)
   var frame = Frame.new((80, 16))
   draw(edit frame, night, :old_mill)

@@ -1,27 +1,12 @@
-fn Night.wait(edit self, minutes: Int) -> List<Event> {
-  var events = List<Event>()
-  for _ in 0..minutes { events.append(@tick()) }
-  events
-}
-
-fn Night.set_throttle(edit self, plant: Plant, percent: Int) {
-  while @generator(plant).throttle < percent { @nudge_throttle(plant, :up) }
-  while @generator(plant).throttle > percent { @nudge_throttle(plant, :down) }
-}
-
-fn night_with(districts: [District]) -> Night {
-  var night = Night.new()
-  for district in districts { night.close_switch(district) }
-  night
-}
+import ./helpers/nights { close_switches, night_with, run_for, set_throttle }
 
 test "a switch that's closed on an idle mill trips, and can't be closed for 30 minutes" {
   var night = night_with([:alder_quay])
-  expect night.wait(8).is_empty()
+  expect run_for(edit night, 8).is_empty()
   expect night.tick() == [:tripped(:alder_quay, 0)]
   expect night.grid.lit.is_empty() and night.score == 8 * 400
 
-  _ = night.wait(29)
+  _ = run_for(edit night, 29)
   expect night.close_switch(:alder_quay) fails :resetting(:alder_quay)
   _ = night.tick()
   expect night.close_switch(:alder_quay) succeeds
@@ -29,26 +14,26 @@ test "a switch that's closed on an idle mill trips, and can't be closed for 30 m
 
 test "the same switch holds if the mill is given a head start" {
   var night = Night.new()
-  night.set_throttle(:old_mill, 20)
-  expect night.wait(15).is_empty()
+  set_throttle(edit night, :old_mill, 20)
+  expect run_for(edit night, 15).is_empty()
   night.close_switch(:alder_quay)
-  expect night.wait(400).is_empty()
+  expect run_for(edit night, 400).is_empty()
   expect night.score == 400 * 400
 }
 
 test "the same head start isn't enough for the surge of a district that was dark for longer" {
   var night = Night.new()
-  _ = night.wait(400)
-  night.set_throttle(:old_mill, 20)
-  expect night.wait(15).is_empty()
+  _ = run_for(edit night, 400)
+  set_throttle(edit night, :old_mill, 20)
+  expect run_for(edit night, 15).is_empty()
   night.close_switch(:alder_quay)
   expect night.demand() == 400 + 1064
-  expect night.wait(15) == [:tripped(:alder_quay, 0)]
+  expect run_for(edit night, 15) == [:tripped(:alder_quay, 0)]
 }
 
 test "districts trip one at a time, in the opposite order to how they were connected" {
   var night = night_with([:alder_quay, :eelmarket, :bellfoot, :dyers_row])
-  expect night.wait(20) == [
+  expect run_for(edit night, 20) == [
     :tripped(:dyers_row, 0),
     :tripped(:bellfoot, 0),
     :tripped(:eelmarket, 0),
@@ -58,7 +43,7 @@ test "districts trip one at a time, in the opposite order to how they were conne
 
 test "closing a closed switch doesn't make its district the newest" {
   var night = night_with([:alder_quay, :bellfoot, :eelmarket, :bellfoot])
-  expect night.wait(20).first() == :tripped(:eelmarket, 0)
+  expect run_for(edit night, 20).first() == :tripped(:eelmarket, 0)
 }
 
 test "a trip takes down older districts that were living on the newest" {
@@ -95,8 +80,8 @@ test "a generator starts only once power reaches it, and stops when that goes" {
 
 test "a full throttle with nothing to feed blows the valve" {
   var night = Night.new()
-  night.set_throttle(:old_mill, 100)
-  expect night.wait(26) == [:valve_blown(:old_mill)]
+  set_throttle(edit night, :old_mill, 100)
+  expect run_for(edit night, 26) == [:valve_blown(:old_mill)]
   expect night.needle == 0 and night.supply() == 312 and night.generator(:old_mill).throttle == 10
 }
 
@@ -104,21 +89,21 @@ test "a full throttle with nothing to feed blows the valve" {
 fn night_with_gasworks_at(percent: Int) -> Night {
   var night = night_with([:alder_quay, :eelmarket, :dyers_row])
   night.start_generator(:gasworks)
-  night.set_throttle(:old_mill, 25)
-  night.set_throttle(:gasworks, percent)
+  set_throttle(edit night, :old_mill, 25)
+  set_throttle(edit night, :gasworks, percent)
   for _ in 0..100 { _ = night.run_generators() }
   night
 }
 
 test "the valve that blows is on the generator that gives the most" {
   var night = night_with_gasworks_at(100)
-  expect night.wait(30).first() == :valve_blown(:gasworks)
+  expect run_for(edit night, 30).first() == :valve_blown(:gasworks)
   expect night.generator(:old_mill).output == 600
 }
 
 test "a trip stops the generator behind the district that tripped" {
   var night = night_with_gasworks_at(10)
-  expect night.wait(30).first() == :tripped(:dyers_row, 0)
+  expect run_for(edit night, 30).first() == :tripped(:dyers_row, 0)
   expect night.generator(:gasworks) == Generator.new(:gasworks)
 }
 
@@ -133,15 +118,15 @@ test "a generator that power still reaches runs on through an opening" {
 test "a generator that power still reaches runs on, or goes on warming up, through a trip" {
   var night = night_with_gasworks_at(10)
   before = night.generator(:gasworks)
-  for district in [District.bellfoot, :cockle_bay, :foxglove] { night.close_switch(district) }
+  close_switches(edit night, [:bellfoot, :cockle_bay, :foxglove])
   night.start_generator(:tide_race)
-  expect night.wait(2) == [:tripped(:foxglove, 0)]
+  expect run_for(edit night, 2) == [:tripped(:foxglove, 0)]
   expect night.generator(:gasworks) == before and night.generator(:tide_race).state == :warming(33)
 }
 
 test "a night of doing nothing ends at dawn, with no points" {
   var night = Night.new()
-  expect night.wait(599).is_empty() and not night.is_over()
+  expect run_for(edit night, 599).is_empty() and not night.is_over()
   _ = night.tick()
   expect night.is_over() and night.score == 0
 }
@@ -168,18 +153,18 @@ test "each storm brings down its five lines, at 22:00 and every 90 minutes after
   storm = each(1..=9)
   var night = Night.new(storm)
   for strike in 0..5 {
-    expect night.wait(if strike == 0 { 119 } else { 89 }).is_empty()
+    expect run_for(edit night, if strike == 0 { 119 } else { 89 }).is_empty()
     expect night.tick() is [:fell(line, 0)] and keys_of(line) == struck_line(storm, strike)
   }
 
-  expect night.wait(120).is_empty() and night.grid.fallen.size == 5
+  expect run_for(edit night, 120).is_empty() and night.grid.fallen.size == 5
 }
 
 // It's 21:59, and these districts have only just been lit.
 fn night_before_strike(storm: Storm, districts: [District]) -> Night {
   var night = Night.new(storm)
-  _ = night.wait(119)
-  for district in districts { night.close_switch(district) }
+  _ = run_for(edit night, 119)
+  close_switches(edit night, districts)
   night
 }
 
@@ -218,12 +203,10 @@ test "the crew is the first reason given for a switch that's also cut off and re
 
 test "a minute's events end with a strike, after a trip, a mend and a generator that's ready" {
   var night = Night.new(1)
-  _ = night.wait(190)
+  _ = run_for(edit night, 190)
   night.send_crew(:first)
-  _ = night.wait(19)
-  for district in [District.alder_quay, :eelmarket, :dyers_row, :bellfoot] {
-    night.close_switch(district)
-  }
+  _ = run_for(edit night, 19)
+  close_switches(edit night, [:alder_quay, :eelmarket, :dyers_row, :bellfoot])
 
   night.start_generator(:gasworks)
   for _ in 0..19 { _ = night.run_generators() }
@@ -237,7 +220,7 @@ fn night_with_crew_waiting() -> Night {
   route: List<District> = [:alder_quay, :eelmarket, :bellfoot, :cockle_bay, :glasshill, :foxglove]
   var night = night_before_strike(1, route)
   night.start_generator(:tide_race)
-  for plant in [Plant.old_mill, :tide_race] { night.set_throttle(plant, 100) }
+  for plant in [Plant.old_mill, :tide_race] { set_throttle(edit night, plant, 100) }
   for _ in 0..200 { _ = night.run_generators() }
   night.book_crew(:first)
   expect night.tick() == [:fell(:b_f, 0)] and night.grid.lit == route
@@ -260,18 +243,16 @@ test "a trip lets a waiting crew start, and its mend still takes 20 ticks" {
   night.needle = -999
   expect night.tick() == [:tripped(:foxglove, 0)]
   expect night.repair == Repair { line: :b_f, done_at: 141 } and night.booking is none
-  expect not night.wait(19).has(:mended(:b_f)) and night.tick().has(:mended(:b_f))
+  expect not run_for(edit night, 19).has(:mended(:b_f)) and night.tick().has(:mended(:b_f))
 }
 
 test "a booking that waits for a busy crew holds up no switch" {
   var night = Night.new(1)
-  _ = night.wait(200)
+  _ = run_for(edit night, 200)
   night.book_crew(:second)
   night.send_crew(:first)
-  _ = night.wait(19)
-  for district in [District.alder_quay, :bellfoot, :cockle_bay, :glasshill, :kiln_end, :juniper] {
-    night.close_switch(district)
-  }
+  _ = run_for(edit night, 19)
+  close_switches(edit night, [:alder_quay, :bellfoot, :cockle_bay, :glasshill, :kiln_end, :juniper])
 
   expect night.close_switch(:eelmarket) succeeds
   expect night.close_switch(:inkwell) succeeds
@@ -381,7 +362,7 @@ fn compare_with_lists(storm: Storm?, start: Int, head_start: Size, steps: [Step]
       }
       :start(plant) => night.start_generator(plant) catch _ {}
       :throttle(plant, notch) => if night.generator(plant).state is not :off {
-        night.set_throttle(plant, notch * 5)
+        set_throttle(edit night, plant, notch * 5)
       }
       :send_crew(strike) => {
         line = storm.map(number => struck_line(number, Int(strike))) else "none"

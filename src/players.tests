@@ -5,7 +5,7 @@ import extra/tui { Frame }
 import ./advice
 import ./city { District, Plant }
 import ./desk
-import ./generator { Nudge }
+import ./helpers/nights { run_for, set_throttle }
 import ./map
 import ./news
 import ./night { Night }
@@ -199,34 +199,30 @@ fn night_all_lit() -> Night {
 }
 
 // The whole city is lit, and then every throttle is pushed until the needle leaves the safe band.
-fn night_pushed(nudge: Nudge) -> Night {
+fn night_pushed_to(percent: Int) -> Night {
   var night = night_all_lit()
-  for plant in Plant.all { push_throttle(edit night, plant, nudge) }
+  for plant in Plant.all { set_throttle(edit night, plant, percent) }
   while night.needle.abs() < 600 { _ = night.tick() }
   night
 }
 
-fn push_throttle(edit night: Night, plant: Plant, nudge: Nudge) {
-  for _ in 0..20 { night.nudge_throttle(plant, nudge) }
-}
-
 test "the coach asks for the selected generator, and then the lowest number that can be raised" {
-  var night = night_pushed(:down)
-  push_throttle(edit night, :old_mill, :up)
+  var night = night_pushed_to(0)
+  set_throttle(edit night, :old_mill, 100)
   expect advice.for_player(night, :big_bess).text.contains("Throttle up, or Inkwell")
   expect advice.for_player(night, :old_mill).text.contains("Press 2, then ↑")
-  push_throttle(edit night, :gasworks, :up)
+  set_throttle(edit night, :gasworks, 100)
   expect advice.for_player(night, :old_mill).text.contains("Press 3, then ↑")
-  push_throttle(edit night, :tide_race, :up)
+  set_throttle(edit night, :tide_race, 100)
   expect advice.for_player(night, :old_mill).text.contains("Press 4, then ↑")
 }
 
 test "the coach asks for the selected generator, and then the lowest number that can be lowered" {
-  var night = night_pushed(:up)
-  push_throttle(edit night, :gasworks, :down)
+  var night = night_pushed_to(100)
+  set_throttle(edit night, :gasworks, 0)
   expect advice.for_player(night, :big_bess).text == "Too much power! Throttle down."
   expect advice.for_player(night, :gasworks).text == "Too much power! Press 1, then ↓."
-  push_throttle(edit night, :old_mill, :down)
+  set_throttle(edit night, :old_mill, 0)
   expect advice.for_player(night, :gasworks).text == "Too much power! Press 3, then ↓."
 }
 
@@ -240,7 +236,7 @@ test "of two generators that are worth starting, the coach asks for the lower nu
   }
 
   for district in [District.highspire, :inkwell, :foxglove] { night.open_switch(district) }
-  for plant in Plant.all { push_throttle(edit night, plant, :up) }
+  for plant in Plant.all { set_throttle(edit night, plant, 100) }
   expect advice.for_player(night, :old_mill).text.ends_with("Press 2 to start it.")
   night.start_generator(:gasworks)
   expect advice.for_player(night, :old_mill).text.ends_with("Press 3 to start it.")
@@ -249,9 +245,9 @@ test "of two generators that are worth starting, the coach asks for the lower nu
 test "the coach doesn't say to bring in another generator while the last one is warming up" {
   // The other three are brought up to their capacity, and Big Bess makes way.
   var night = night_all_lit()
-  for plant in Plant.all { push_throttle(edit night, plant, :up) }
-  for _ in 0..12 { night.nudge_throttle(:big_bess, :down) }
-  for _ in 0..60 { expect night.tick().is_empty() }
+  for plant in Plant.all { set_throttle(edit night, plant, 100) }
+  set_throttle(edit night, :big_bess, 40)
+  expect run_for(edit night, 60).is_empty()
 
   for district in [District.inkwell, :kiln_end] { night.open_switch(district) }
   expect advice.for_player(night, :old_mill).text.ends_with("or bring in another.")

@@ -1,4 +1,5 @@
 import ./city { District }
+import ./helpers/nights { close_switches, night_with }
 
 test rank_of {
   0         => "Candle Seller"
@@ -22,9 +23,8 @@ test "without color, the timeline tells a blackout from a few lit districts" {
 }
 
 test "the report says since when every home has been lit" {
-  var night = Night.new()
-  for district in [District.alder_quay, :eelmarket] { night.close_switch(district) }
-  for district in District.all { night.close_switch(district) }
+  var night = night_with([:alder_quay, :eelmarket])
+  close_switches(edit night, District.all)
   log = Logbook { lit_homes: [400, 13_200, 400, 13_200, 13_200] }
   expect outcome(night, log) == "The lights are back! Every home has been lit since 20:03."
   night.open_switch(:highspire)
