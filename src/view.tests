@@ -1,44 +1,14 @@
-// A Session runs the view with no terminal.
 import colors { ColorSupport }
 import random
-
-const up = "\x1b[A"
-const down = "\x1b[B"
-
-type Player { app: App, session: ui.Session }
-
-fn Player.new(storm: Storm? = none) -> Player {
-  Player { app: App.new(storm), session: ui.Session.new((80, 24)) }
+import ./helpers/keyboard {
+  Move, Player, after_keys, after_moves, down, full, gasworks_started, row_of, two_lit, up,
 }
 
-fn Player.frame(edit self) -> Frame {
-  @session.render((edit provider) => with ui.View = edit provider { show(edit @app) })
-}
-
-fn Player.screen(edit self) -> Text { @frame().text() }
-
-fn Player.press(edit self, keys: Str) {
-  @session.send_keys(keys)
-  _ = @screen()
-}
-
-// The real event loop redraws as soon as the window changes.
-fn Player.resize(edit self, size: (Int, Int)) {
-  @session.resize(size)
-  _ = @screen()
-}
-
-fn Player.wait(edit self, minutes: Int) {
-  for _ in 0..minutes {
-    @session.advance(300ms)
-    _ = @screen()
-  }
-}
-
-fn after_keys(keys: Str, storm: Storm? = none) -> Player {
-  var player = Player.new(storm)
-  player.press(keys)
-  player
+// Drawing just the board is quicker than going through a session.
+pub fn board_of(app: App) -> Frame {
+  var board = Frame.new((80, 24))
+  draw_board(edit board, app)
+  board
 }
 
 test "the clock waits for Space, and stops for a pause" {
@@ -423,9 +393,7 @@ test "whatever looks the same without color looks the same with it" {
     if app.night.minute % 40 == 0 { app.obey(:call_crew(Strike.all[app.night.minute / 40 % 5])) }
     app.tick()
 
-    var board = Frame.new((80, 24))
-    draw_board(edit board, app)
-    for part in parts_of(board) {
+    for part in parts_of(board_of(app)) {
       expect looks.get_or_insert(uncolored(part), part.runs()) == part.runs()
     }
   }
@@ -462,36 +430,7 @@ test "whatever is typed, the screen shows the score, the needle and the news" (
   }
 }
 
-const full = up.repeat(20)
-
-// Some keys, and the time on the clock when they're pressed.
-type Move = (Text, Text)
-
-fn Player.wait_until(edit self, time: Str) {
-  while time_of_day(@app.night.minute) != time {
-    if @app.phase is not :playing { panic("the clock stopped before {time}") }
-    @app.tick()
-  }
-}
-
-fn after_moves(moves: [Move], storm: Storm? = none) -> Player {
-  var player = after_keys(" ", storm)
-  for (time, keys) in moves {
-    player.wait_until(time)
-    player.press(keys)
-  }
-
-  player
-}
-
 const overloaded: List<Move> = [("20:00", full), ("20:20", "a"), ("20:25", "e")]
-
-const gasworks_started: List<Move> = [
-  ("20:00", full),
-  ("20:20", "a"),
-  ("20:45", "e"),
-  ("21:10", "d2"),
-]
 
 fn score_after(moves: [Move]) -> Int {
   var player = after_moves(moves)
@@ -505,15 +444,6 @@ test "the same keys at the same minutes always give the same score" {
   expect score_after(gasworks_started) == 746_750
   expect score_after(gasworks_started + refused_and_opened) == 1_029_350
 }
-
-// Rendering just the board is quicker than going through a session.
-fn row_of(app: App, row: Int) -> Text {
-  var board = Frame.new((80, 24))
-  draw_board(edit board, app)
-  board.text().lines()[row].trim()
-}
-
-fn Player.coach(self) -> Text { row_of(@app, 22) }
 
 // The coach says this in each minute from `first` to `last`.
 fn Player.expect_coach(edit self, first: Str, last: Str, line: Str) {
@@ -705,8 +635,6 @@ test "in a storm too, nothing trips for 30 minutes after the coach says that it 
   expect promises > 0
 }
 
-fn Player.message(self) -> Text { row_of(@app, 16) }
-
 test "a message about a dark district or its neighbor goes when it's lit, and doesn't come back" {
   var player = after_keys(" b")
   expect player.message() == "No power reaches Bellfoot. Light a neighbor first."
@@ -851,10 +779,6 @@ test "the message on the screen stays true, whatever is switched and however tim
   }
 }
 
-fn Player.header(self) -> Text { row_of(@app, 0) }
-
-fn Player.key_row(self) -> Text { row_of(@app, 23) }
-
 test "s opens the next storm's briefing, and the calm night comes after the ninth" {
   var player = after_keys("", storm: 9)
   expect player.header().contains("Storm 9")
@@ -905,13 +829,6 @@ test "a night that's left by s before dawn sets no best score" {
   expect player.app.night.storm == 2 and player.app.best() is none
 }
 
-const two_lit: List<Move> = [
-  ("20:00", full),
-  ("20:20", "a"),
-  ("20:45", "b"),
-  ("21:00", down.repeat(11)),
-]
-
 test "a strike darkens a district that has no other path, and leaves power to spare" {
   var player = after_moves(two_lit, storm: 3)
   player.wait_until("21:59")
@@ -945,15 +862,6 @@ test "a line is said to be down only while it's all that keeps the power away" {
   expect player.message() == "The line to Foxglove is down."
   player.press(each("g", "B"))
   expect player.message() == ""
-}
-
-// The figures under a district's nameplate.
-fn Player.figures(edit self, district: District) -> Text {
-  rows = @screen().lines().map(row => "{row}")
-  plate = "{district.key} {district.title}"
-  row = rows.find_where(each => each.contains(plate)) else panic("it isn't on the map")
-  column = rows[row].cut_text(plate).0.char_count()
-  "{rows[row + 1].pad_end(80).char_list()[column..column + 12].map(char => "{char}").join("").trim()}"
 }
 
 test "a crew key does nothing on the calm night or until its strike is forecast, and nor does 0" {
@@ -1015,8 +923,6 @@ test "either end of the crew's line can be lit, so long as the other is dark" {
 test "the crew can't be sent during a pause" {
   expect after_moves([("22:00", " 5")], storm: 1).app.night.repair is none
 }
-
-fn Player.forecast(self) -> Text { row_of(@app, 20).words().list().join(" ") }
 
 test "the desk forecasts each strike until the last has come" {
   var player = after_keys("", storm: 1)
