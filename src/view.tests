@@ -3,6 +3,7 @@ import random
 import ./helpers/keyboard {
   Move, Player, after_keys, after_moves, down, full, gasworks_started, row_of, two_lit, up,
 }
+import ./helpers/random_play { play_erratic_night, play_hasty_nights }
 
 // Drawing just the board is quicker than going through a session.
 pub fn board_of(app: App) -> Frame {
@@ -520,43 +521,8 @@ test "in the safe band, the coach says to throttle up only while a running gener
   player.expect_coach("21:30", "21:30", with_room)
 }
 
-// A minute's keys from an erratic player, who knows just enough to get several generators running.
-fn erratic_commands(night: Night, edit rng: random.Rng) -> List<app.Command> {
-  var commands = List<app.Command>()
-  if rng.below(5) == 0 { commands.push(:select(Plant.all[rng.below(4)])) }
-  if rng.below(60) == 0 { commands.push(:open(District.all[rng.below(11)])) }
-  if rng.below(if night.needle > 400 { 2 } else { 12 }) == 0 {
-    commands.push(:close(District.all[rng.below(11)]))
-  }
-
-  if night.storm is not none and rng.below(8) == 0 {
-    commands.push(:call_crew(Strike.all[rng.below(5)]))
-  }
-
-  if night.storm is not none and rng.below(100) == 0 { commands.push(:cancel_booking) }
-
-  if rng.below(5) == 0 {
-    is_down = rng.below(if night.needle > 600 { 2 } else { 8 }) == 0
-    commands.grow_by(rng.below(25), :throttle(if is_down { :down } else { :up }))
-  }
-
-  commands
-}
-
-fn erratic_score(seed: Int) -> Int {
-  var app = App.new(), rng = random.new(seed)
-  app.resume()
-  while not app.night.is_over() {
-    for command in erratic_commands(app.night, edit rng) { app.obey(command) }
-    app.tick()
-  }
-
-  app.night.score
-}
-
-// These scores come from the program as it was before there were storms.
 test "erratic play on the calm night scores what it always has" {
-  expect List.filled_by(6, seed => erratic_score(seed))
+  expect List.filled_by(6, seed => play_erratic_night(none, seed, (_, _) => {}).night.score)
     == [609_400, 611_750, 341_950, 468_600, 396_400, 368_150]
 }
 
@@ -568,68 +534,42 @@ test "doing as a warning says moves a running generator's throttle that way" (
   seed: u16,
   storm: Storm,
 ) {
-  var app = App.new(each(none, some(storm))), rng = random.new(seed)
-  app.resume()
-  while not app.night.is_over() {
-    for command in erratic_commands(app.night, edit rng) { app.obey(command) }
-    if app.night.needle.abs() >= 600 {
-      line = row_of(app, 22).lower_ascii()
-      var obedient = copy app
-      for plant in Plant.all {
-        if line.contains("press {plant.key}") { obedient.obey(:select(plant)) }
-      }
+  _ = play_erratic_night(each(none, some(storm)), seed, (app, stage) => {
+    if stage is not :before_tick or app.night.needle.abs() < 600 { return }
 
-      if line.contains("throttle up") or line.contains("↑") {
-        obedient.obey(:throttle(:up))
-        expect running_throttles(obedient.night) > running_throttles(app.night)
-      } else if line.contains("throttle down") or line.contains("↓") {
-        obedient.obey(:throttle(:down))
-        expect running_throttles(obedient.night) < running_throttles(app.night)
-      }
+    line = row_of(app, 22).lower_ascii()
+    var obedient = copy app
+    for plant in Plant.all {
+      if line.contains("press {plant.key}") { obedient.obey(:select(plant)) }
     }
 
-    app.tick()
-  }
+    if line.contains("throttle up") or line.contains("↑") {
+      obedient.obey(:throttle(:up))
+      expect running_throttles(obedient.night) > running_throttles(app.night)
+    } else if line.contains("throttle down") or line.contains("↓") {
+      obedient.obey(:throttle(:down))
+      expect running_throttles(obedient.night) < running_throttles(app.night)
+    }
+  })
 }
 
 test "when the coach says that it will hold, nothing trips for 30 minutes" {
   var promises = 0
-  for seed in 0..8 {
-    var app = App.new(), rng = random.new(seed)
-    app.resume()
-    while not app.night.is_over() {
-      for command in erratic_commands(app.night, edit rng) { app.obey(command) }
-      if app.night.needle <= -600 and row_of(app, 22).contains("it will hold") {
-        promises += 1
-        var idle = copy app
-        for _ in 0..30 { idle.tick() }
-        expect idle.night.grid.lit == app.night.grid.lit
-      }
+  is_stormy = each(false, true)
+  (first_seed, last_seed) = if is_stormy { (1, 9) } else { (0, 7) }
+  for seed in first_seed..=last_seed {
+    _ = play_erratic_night(if is_stormy { Storm(seed) } else { none }, seed, (app, stage) => {
+      if stage is not :before_tick or app.night.needle > -600 { return }
+      if not row_of(app, 22).contains("it will hold") { return }
 
-      app.tick()
-    }
-  }
+      promises += 1
+      expect not trips_if_left(app)
 
-  expect promises > 0
-}
-
-test "in a storm too, nothing trips for 30 minutes after the coach says that it will hold" {
-  var promises = 0
-  for storm in 1..=9 {
-    var app = App.new(storm), rng = random.new(storm)
-    app.resume()
-    while not app.night.is_over() {
-      for command in erratic_commands(app.night, edit rng) { app.obey(command) }
-      if app.night.needle <= -600 and row_of(app, 22).contains("it will hold") {
-        promises += 1
-        var idle = copy app.night
-        for _ in 0..min(30, night_minutes - idle.minute) {
-          expect not idle.tick().any(event => event is :tripped(_, _))
-        }
-      }
-
-      app.tick()
-    }
+      // Only a strike could darken a district in that time.
+      var idle = copy app
+      for _ in 0..30 { idle.tick() }
+      expect is_stormy or idle.night.grid.lit == app.night.grid.lit
+    })
   }
 
   expect promises > 0
@@ -766,17 +706,10 @@ test "the message on the screen stays true, whatever is switched and however tim
   seed: u16,
   storm: Storm,
 ) {
-  var app = App.new(each(none, some(storm))), rng = random.new(seed)
-  app.resume()
-  while app.phase is :playing {
+  _ = play_erratic_night(each(none, some(storm)), seed, (app, stage) => {
+    if stage is :after_key(:throttle(_)) | :before_tick { return }
     expect is_true_of(app.night, row_of(app, 16))
-    for command in erratic_commands(app.night, edit rng) {
-      app.obey(command)
-      if command is not :throttle(_) { expect is_true_of(app.night, row_of(app, 16)) }
-    }
-
-    app.tick()
-  }
+  })
 }
 
 test "s opens the next storm's briefing, and the calm night comes after the ninth" {
@@ -1224,37 +1157,6 @@ test "a refusal of the crew spares a running generator, though that darkens more
   expect player.message() == "Both ends are live. Open Eelmarket first."
 }
 
-fn hasty_command(edit rng: random.Rng) -> app.Command {
-  match rng.below(40) {
-    0 => :open(District.all[rng.below(11)])
-    1 => :cancel_booking
-    2..=5 => :select(Plant.all[rng.below(4)])
-    6..=11 => :call_crew(Strike.all[rng.below(5)])
-    else => :close(District.all[rng.below(11)])
-  }
-}
-
-// Lights much of the city on either side of each strike, faster than it can trip, so that lines
-// fall out of lit loops. It calls `check` after each of those keys and ticks.
-fn play_hasty_nights(check: fn(App)) {
-  for seed in 0..90 {
-    var app = App.new(Storm(seed % 9 + 1)), rng = random.new(seed)
-    app.resume()
-    for strike in Strike.all {
-      while app.night.minute < strike.minute - 1 { app.tick() }
-      for _ in 0..2 {
-        for _ in 0..60 {
-          app.obey(hasty_command(edit rng))
-          check(app)
-        }
-
-        app.tick()
-        check(app)
-      }
-    }
-  }
-}
-
 // How many generators are still running or warming up, and how many homes are still lit.
 fn left_after_opening(app: App, district: District) -> (Int, Int) {
   var obedient = copy app
@@ -1329,13 +1231,9 @@ test "the coach doesn't ask for a generator that a strike would cut off before i
 // Calls `check` with the coach's line in each minute of some erratic nights, calm and stormy.
 fn hear_coach_in_erratic_nights(check: fn(App, Str)) {
   for seed in 0..60 {
-    var app = App.new(Storm.of(seed % 10)), rng = random.new(seed)
-    app.resume()
-    while not app.night.is_over() {
-      for command in erratic_commands(app.night, edit rng) { app.obey(command) }
-      check(app, advice.for_player(app.night, app.selected).text)
-      app.tick()
-    }
+    _ = play_erratic_night(Storm.of(seed % 10), seed, (app, stage) => {
+      if stage is :before_tick { check(app, advice.for_player(app.night, app.selected).text) }
+    })
   }
 }
 
