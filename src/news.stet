@@ -33,7 +33,7 @@ pub fn Message.is_true_of(self, night: Night) -> Bool {
   }
 }
 
-pub fn of_event(event: Event) -> News {
+fn of_event(event: Event) -> News {
   match event {
     :tripped(district, 0) => News {
       text: "The needle hit bottom. {district.title} tripped!",

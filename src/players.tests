@@ -3,89 +3,45 @@
 import random
 import extra/tui { Frame }
 import ./advice
+import ./app { App }
 import ./city { District, Plant }
 import ./desk
+import ./helpers/careful_play { aim_for, city_route, follow_route, start_generators, work_toward }
+import ./helpers/keyboard { row_of }
 import ./helpers/nights { run_for, set_throttle }
 import ./map
 import ./news
 import ./night { Night }
-import ./report { Logbook }
+import ./report
 import ./storm { Storm, Strike }
 
-const route: [District; 11] = [
-  :alder_quay,
-  :eelmarket,
-  :dyers_row,
-  :bellfoot,
-  :cockle_bay,
-  :glasshill,
-  :kiln_end,
-  :highspire,
-  :juniper,
-  :foxglove,
-  :inkwell,
-]
-
-data Outcome { score: Int, lit_at_dawn: Size, mishaps: Size }
-
-// `act` gets a turn once in each `pause` minutes.
-fn play(pause: Int, act: fn(edit Night), storm: Storm? = none) -> Outcome {
-  var night = Night.new(storm), mishaps: Size = 0
-  while not night.is_over() {
-    if night.minute % pause == 0 { act(edit night) }
-    mishaps += night.tick().count(event => event is :tripped(_, _) | :valve_blown(_))
+// `act` gets a turn once in each `pause` minutes. Returns the game as it is at dawn.
+fn play(pause: Int, act: fn(edit App), storm: Storm? = none) -> App {
+  var app = App.new(storm)
+  app.resume()
+  while not app.night.is_over() {
+    if app.night.minute % pause == 0 { act(edit app) }
+    app.tick()
   }
 
-  Outcome { score: night.score, lit_at_dawn: night.grid.lit.size, mishaps }
+  app
 }
 
-fn start_generators(edit night: Night) {
-  for plant in Plant.all {
-    night.start_generator(plant) catch _ {}
-  }
-}
-
-// Sets every running generator to the same share of its capacity, to give about `power` in all.
-fn aim_for(edit night: Night, power: Int) {
-  percent = ((power * 20 + night.capacity() / 2) / night.capacity()).clamp(0, 20) * 5
-  for plant in Plant.all {
-    if night.generator(plant).state is not :running { continue }
-    while night.generator(plant).throttle < percent { night.nudge_throttle(plant, :up) }
-    while night.generator(plant).throttle > percent { night.nudge_throttle(plant, :down) }
-  }
-}
-
-// Throttles up, and closes the next switch once the needle gets to `cue`. With nothing left that
-// the generators could carry, it holds the needle level.
-fn follow_route(edit night: Night, cue: Int) {
-  work_toward(edit night, route.first_where(district => not night.grid.is_lit(district)), cue)
-}
-
-fn work_toward(edit night: Night, next: District?, cue: Int) {
-  start_generators(edit night)
-  if next is some(district)
-      and night.demand() + night.load(district).draw(night.minute) * 7 / 10 < night.capacity() {
-    if night.needle >= cue {
-      night.close_switch(district) catch _ {}
-    }
-
-    aim_for(edit night, night.capacity())
-  } else {
-    aim_for(edit night, night.demand() - night.needle * night.capacity() / 10_000)
-  }
-}
+fn had_no_mishap(dawn: App) -> Bool { row_of(dawn, 20) == "0 trips and 0 blown valves." }
 
 // Three minutes pass in about a second.
-fn patient_player(cue: Int) -> Outcome { play(3, (edit night) => follow_route(edit night, cue)) }
+fn patient_player(cue: Int) -> App {
+  play(3, (edit app) => follow_route(edit app, city_route, cue))
+}
 
 test "closing switches while the needle is high lights the whole city, and nothing trips" {
-  outcome = patient_player(each(400, 500, 600, 700))
-  expect outcome.lit_at_dawn == 11 and outcome.mishaps == 0
+  dawn = patient_player(each(400, 500, 600, 700))
+  expect dawn.night.grid.lit.size == 11 and had_no_mishap(dawn)
 }
 
 test "closing switches without waiting for the needle loses most of the night" {
   hasty = patient_player(-1000)
-  expect hasty.score * 2 < patient_player(500).score
+  expect hasty.night.score * 2 < patient_player(500).night.score
 }
 
 // How to play one storm. `keys` ranks the switches, and `opening` is a switch to open at a certain
@@ -93,18 +49,18 @@ test "closing switches without waiting for the needle loses most of the night" {
 data Plan { keys: Text, cue: Int, opening: (Int, District)? = none }
 
 // Sends the crew wherever it can go, and takes the plan's first switch that's marked ›.
-fn storm_player(storm: Storm, plan: Plan) -> Outcome {
+fn storm_player(storm: Storm, plan: Plan) -> App {
   order = plan.keys.char_list().flat_map(key => District.all.filter(each => each.key == key))
-  play(3, storm: storm, act: (edit night) => {
-    if plan.opening is some((minute, district)) and minute == night.minute {
-      night.open_switch(district)
+  play(3, storm: storm, act: (edit app) => {
+    if plan.opening is some((minute, district)) and minute == app.night.minute {
+      app.obey(:open(district))
     }
 
     for strike in Strike.all {
-      night.send_crew(strike) catch _ {}
+      if strike.minute <= app.night.minute { app.obey(:call_crew(strike)) }
     }
 
-    work_toward(edit night, order.first_where(district => night.is_ready(district)), plan.cue)
+    work_toward(edit app, order.first_where(district => app.night.is_ready(district)), plan.cue)
   })
 }
 
@@ -123,57 +79,60 @@ table winning_plan(storm: Storm) -> Plan {
 
 test "the whole city can be lit by morning in every storm" {
   storm = each(1..=9)
-  expect storm_player(storm, winning_plan(storm)).lit_at_dawn == 11
+  expect storm_player(storm, winning_plan(storm)).night.grid.lit.size == 11
 }
 
 test "mashing keys does worse in every storm" {
   storm = each(1..=9)
-  planned = storm_player(storm, winning_plan(storm)).score
+  planned = storm_player(storm, winning_plan(storm)).night.score
   may_book = each(false, true)
-  for seed in 0..30 { expect masher(seed, storm, may_book).score < planned }
+  for seed in 0..30 { expect masher(seed, storm, may_book).night.score < planned }
 }
 
-fn masher(seed: Int, storm: Storm? = none, may_book: Bool = false) -> Outcome {
+fn masher(seed: Int, storm: Storm? = none, may_book: Bool = false) -> App {
   var rng = random.new(seed)
-  play(1, storm: storm, act: (edit night) => {
-    start_generators(edit night)
+  play(1, storm: storm, act: (edit app) => {
+    start_generators(edit app)
     if storm is not none {
       strike = Strike.all[rng.below(5)]
-      if may_book { night.book_crew(strike) }
-      night.send_crew(strike) catch _ {}
+      if may_book or strike.minute <= app.night.minute { app.obey(:call_crew(strike)) }
     }
 
-    aim_for(edit night, night.capacity())
-    night.close_switch(District.all[rng.below(11)]) catch _ {}
+    aim_for(edit app, app.night.capacity())
+    app.obey(:close(District.all[rng.below(11)]))
   })
 }
 
 test "mashing keys at full throttle does worse, and on average gets less than half" {
-  scores = List.filled_by(30, seed => masher(seed).score)
-  patient = patient_player(500).score
+  scores = List.filled_by(30, seed => masher(seed).night.score)
+  patient = patient_player(500).night.score
   expect scores.all(score => score < patient)
   expect scores.sum() / scores.size < patient / 2
 }
 
-test "bolder timing can earn the top rank" { expect patient_player(200).score >= 5_000_000 }
+test "bolder timing can earn the top rank" { expect patient_player(200).night.score >= 5_000_000 }
 
 test "a player who wastes the first two hours isn't stuck, and lights all but one district" {
-  outcome = play(3, (edit night) => if night.minute >= 120 { follow_route(edit night, 700) })
-  expect outcome.lit_at_dawn == 10 and outcome.mishaps == 0
+  dawn = play(3, (edit app) => if app.night.minute >= 120 {
+    follow_route(edit app, city_route, cue: 700)
+  })
+
+  expect dawn.night.grid.lit.size == 10 and had_no_mishap(dawn)
 }
 
 // No other test draws a large grid at work, and drawing isn't proved not to panic.
 test "each minute of a night that's won can be drawn, and the player is kept informed" {
-  var night = Night.new(), log = Logbook.new(), frame = Frame.new((80, 24)), told = Set<Text>()
-  while not night.is_over() {
-    if night.minute % 3 == 0 { follow_route(edit night, 500) }
-    events = night.tick()
-    log.record(night, events)
-    told.extend(events.map(event => news.of_event(event).text))
+  var app = App.new(), frame = Frame.new((80, 24)), told = Set<Text>()
+  app.resume()
+  while not app.night.is_over() {
+    if app.night.minute % 3 == 0 { follow_route(edit app, city_route, cue: 500) }
+    app.tick()
+    night = app.night
+    if app.message is some(latest) { told.add(news.of_message(latest, night).text) }
     told.add(advice.for_player(night, :big_bess).text)
 
     frame = Frame.new((80, 24))
-    report.draw_timeline(edit frame, 1, log)
+    report.draw_timeline(edit frame, 1, app.log)
     map.draw(edit frame, night, :big_bess)
     desk.draw_dial(edit frame, 17, night)
     desk.draw_throttle(edit frame, 21, night.generator(:big_bess))
@@ -188,14 +147,15 @@ test "each minute of a night that's won can be drawn, and the player is kept inf
 }
 
 fn night_all_lit() -> Night {
-  var night = Night.new()
-  while night.minute < 450 {
-    if night.minute % 3 == 0 { follow_route(edit night, 500) }
-    _ = night.tick()
+  var app = App.new()
+  app.resume()
+  while app.night.minute < 450 {
+    if app.night.minute % 3 == 0 { follow_route(edit app, city_route, cue: 500) }
+    app.tick()
   }
 
-  expect night.grid.lit.size == 11
-  night
+  expect app.night.grid.lit.size == 11
+  app.night
 }
 
 // The whole city is lit, and then every throttle is pushed until the needle leaves the safe band.

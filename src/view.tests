@@ -1,5 +1,6 @@
 import colors { ColorSupport }
 import random
+import ./helpers/careful_play { loop_route }
 import ./helpers/keyboard {
   Move, Player, after_keys, after_moves, down, full, gasworks_started, row_of, two_lit, up,
 }
@@ -959,42 +960,6 @@ test "a strike that sheds the load in time is no trip, so the coach says that it
   player.wait_until("22:29")
   expect player.app.night.grid.lit == [:alder_quay] and not player.screen().contains("wait")
 }
-
-// Plays until `time`, lighting each of these districts once the needle is high and there's the
-// capacity for it. Otherwise it holds the needle level.
-fn Player.light_by(edit self, time: Str, districts: [District]) {
-  while time_of_day(@app.night.minute) != time {
-    night = copy @app.night
-    var power = night.demand() - night.needle * night.capacity() / 10_000
-    if districts.first_where(each => not night.grid.is_lit(each)) is some(next)
-        and night.is_ready(next)
-        and night.demand() + night.load(next).draw(night.minute) * 7 / 10 < night.capacity() {
-      power = night.capacity()
-      if night.needle >= 500 { @app.obey(:close(next)) }
-    }
-
-    for plant in Plant.all.filter(each => each is :old_mill or night.grid.is_lit(each.district)) {
-      @app.obey(:select(plant))
-      is_short = night.generator(plant).throttle < power * 100 / night.capacity()
-      for _ in 0..2 {
-        @app.obey(:throttle(if is_short { :up } else { :down }))
-      }
-    }
-
-    @app.tick()
-  }
-}
-
-// The last four make a loop.
-const loop_route: List<District> = [
-  :alder_quay,
-  :eelmarket,
-  :dyers_row,
-  :bellfoot,
-  :cockle_bay,
-  :glasshill,
-  :foxglove,
-]
 
 test "a line that's live at both ends is mended by opening one, and then carries a loop" {
   var player = after_keys(" ", storm: 1)

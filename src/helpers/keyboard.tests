@@ -6,6 +6,7 @@ import ../city { District }
 import ../news { time_of_day }
 import ../storm { Storm }
 import ../view { board_of }
+import ./careful_play { follow_route }
 
 pub const up = "\x1b[A"
 pub const down = "\x1b[B"
@@ -103,4 +104,12 @@ pub fn Player.figures(edit self, district: District) -> Text {
   row = rows.find_where(each => each.contains(plate)) else panic("it isn't on the map")
   column = rows[row].cut_text(plate).0.char_count()
   "{rows[row + 1].pad_end(80).char_list()[column..column + 12].map(char => "{char}").join("").trim()}"
+}
+
+// Plays carefully until `time`, lighting these districts in order.
+pub fn Player.light_by(edit self, time: Str, route: [District]) {
+  while time_of_day(@app.night.minute) != time {
+    follow_route(edit @app, route, cue: 500)
+    @app.tick()
+  }
 }
