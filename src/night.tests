@@ -131,7 +131,8 @@ test "a night of doing nothing ends at dawn, with no points" {
   expect night.is_over() and night.score == 0
 }
 
-// The ticket's table, with each line as the keys of its ends.
+// The lines that each storm brings down, as the keys of their ends. They're written out again here,
+// so that the tests share nothing with storm.stet.
 const strikes = [
   "bf ei gh jk bc",
   "gk bf gh bc fj",

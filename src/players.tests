@@ -73,7 +73,7 @@ table winning_plan(storm: Storm) -> Plan {
   5 => Plan { keys: "abekhdgcfji", cue: 300 }
   6 => Plan { keys: "adckefgbhji", cue: 600 }
   7 => Plan { keys: "agdecfkbhji", cue: 400 }
-  8 => Plan { keys: "aedcibhkgjf", cue: 200, opening: (420, :highspire) }
+  8 => Plan { keys: "aedcibhkgjf", cue: 200 }
   9 => Plan { keys: "akedcghfjbi", cue: 100, opening: (420, :bellfoot) }
 }
 
@@ -120,7 +120,7 @@ test "a player who wastes the first two hours isn't stuck, and lights all but on
   expect dawn.night.grid.lit.size == 10 and had_no_mishap(dawn)
 }
 
-// No other test draws a large grid at work, and drawing isn't proved not to panic.
+// No other test draws the whole city at work.
 test "each minute of a night that's won can be drawn, and the player is kept informed" {
   var app = App.new(), frame = Frame.new((80, 24)), told = Set<Text>()
   app.resume()

@@ -981,7 +981,7 @@ test "a line that's live at both ends is mended by opening one, and then carries
   expect player.message() == "The line b–c fell!" and player.app.night.grid.lit == loop_route
 }
 
-// The ticket's "two lit", with 5 pressed at 20:30.
+// The same moves as `two_lit`, with the crew booked for the first strike at 20:30.
 const two_lit_and_booked: List<Move> = two_lit[..2] + [("20:30", "5")] + two_lit[2..]
 
 fn Player.mends_by_morning(edit self) -> Text {
