@@ -1,5 +1,7 @@
 import ./city { District }
+import ./helpers/keyboard { after_keys, after_moves, row_of, up }
 import ./helpers/nights { close_switches, night_with }
+import ./storm { Storm }
 
 test rank_of {
   0         => "Candle Seller"
@@ -29,4 +31,30 @@ test "the report says since when every home has been lit" {
   expect outcome(night, log) == "The lights are back! Every home has been lit since 20:03."
   night.open_switch(:highspire)
   expect outcome(night, log) == "The sun is up, and 2,900 homes are still dark."
+}
+
+test "the morning report counts mishaps, and remembers the best finished night" {
+  var player = after_keys(" a")
+  player.wait(600)
+  expect player.screen().contains("3,200 household minutes of light. Your rank: Candle Seller")
+  expect player.screen().contains("1 trip and 0 blown valves.")
+
+  player.press("r{up.repeat(20)}")
+  player.wait(600)
+  expect player.screen().contains("0 trips and 1 blown valve. Your best is 3,200.")
+
+  player.press("r r{up.repeat(4)}")
+  player.wait(15)
+  player.press("a")
+  player.wait(585)
+  expect player.screen().contains("That's your best night yet!")
+}
+
+test "a mend that isn't done by dawn doesn't count, and the calm night's report has no count" {
+  (storm, time, line) = each(
+    (some(Storm(1)), "05:40", "0 trips and 0 blown valves. 1 line mended."),
+    (some(Storm(1)), "05:41", "0 trips and 0 blown valves. 0 lines mended."),
+    (none, "05:40", "0 trips and 0 blown valves."),
+  )
+  expect row_of(after_moves([(time, "5"), ("06:00", "")], storm).app, 20) == line
 }

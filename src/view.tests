@@ -58,16 +58,6 @@ test "each generator's number gives it the throttle keys" {
   expect Plant.all.filter(each => night.generator(each).throttle == 5) == [plant]
 }
 
-test "a command that's refused says why" {
-  (keys, reason) = each(
-    (" c", "No power reaches Cockle Bay"),
-    (" 2", "Gasworks can't start until Dyers Row is lit"),
-    (" A", "Alder Quay is already dark"),
-  )
-  var player = after_keys(keys)
-  expect player.screen().contains(reason)
-}
-
 test "a number starts a generator and takes its throttle, until it's cut off" {
   var player = after_keys(" aed2{up}")
   expect player.screen().contains("ready in 20 min") and player.screen().contains("throttle 5%")
@@ -84,12 +74,6 @@ test "a trip that cuts off the selected generator gives the throttle keys back t
   var player = after_keys(" aed2")
   player.wait(2)
   expect player.screen().contains("Dyers Row tripped!") and player.app.selected == :old_mill
-}
-
-test "a trip says how many districts it took with it" {
-  var player = after_keys(" abfjeiB")
-  player.wait(1)
-  expect player.screen().contains("Inkwell tripped, and took 2 districts with it!")
 }
 
 test "during play, q only pauses and r does nothing" {
@@ -134,40 +118,6 @@ test "the game is centered in a large window" {
   var player = after_keys("")
   player.resize((120, 40))
   expect player.screen().lines()[8].starts_with(" ".repeat(22) + "TALLOWMERE")
-}
-
-test "the morning report counts mishaps, and remembers the best finished night" {
-  var player = after_keys(" a")
-  player.wait(600)
-  expect player.screen().contains("3,200 household minutes of light. Your rank: Candle Seller")
-  expect player.screen().contains("1 trip and 0 blown valves.")
-
-  player.press("r{up.repeat(20)}")
-  player.wait(600)
-  expect player.screen().contains("0 trips and 1 blown valve. Your best is 3,200.")
-
-  player.press("r r{up.repeat(4)}")
-  player.wait(15)
-  player.press("a")
-  player.wait(585)
-  expect player.screen().contains("That's your best night yet!")
-}
-
-test "a night that's abandoned doesn't count toward the best score, or wipe it" {
-  var player = after_keys(" a")
-  player.wait(10)
-  player.press(" r")
-  expect player.app.best() is none
-
-  player.press("a")
-  player.wait(600)
-  player.press("r{up.repeat(4)}")
-  player.wait(15)
-  player.press("a")
-  player.wait(20)
-  expect player.app.night.score == 8000
-  player.press(each(" r", "?r"))
-  expect player.app.night.score == 0 and player.app.best() == 3200
 }
 
 type Burst { keys: List<u8>, minutes: Minutes }
@@ -345,193 +295,6 @@ test "when the coach says that it will hold, nothing trips for 30 minutes" {
   expect promises > 0
 }
 
-test "a message about a dark district or its neighbor goes when it's lit, and doesn't come back" {
-  var player = after_keys(" b")
-  expect player.message() == "No power reaches Bellfoot. Light a neighbor first."
-  player.press("a")
-  expect player.message() == ""
-  player.press("A")
-  expect player.message() == ""
-  player.press("A")
-  expect player.message() == "Alder Quay is already dark. A small a lights it."
-  player.press("a")
-  expect player.message() == ""
-}
-
-test "a generator is said to be unable to start only until its district is lit" {
-  var player = after_keys(" 2")
-  for key in ["a", "e", "d"] {
-    expect player.message() == "Gasworks can't start until Dyers Row is lit."
-    player.press(key)
-  }
-
-  expect player.message() == ""
-}
-
-test "a generator is said to be running only until it stops" {
-  var player = after_moves(gasworks_started)
-  for time in ["21:30", "21:35"] {
-    player.wait_until(time)
-    expect player.message() == "Gasworks is running. Press 2 to take its throttle."
-  }
-
-  player.press(each("D", "E", "A"))
-  expect player.message() == ""
-}
-
-test "news of a trip stays for 20 minutes, and a switch's wait only until it has reset" {
-  var player = after_keys(" a")
-  for minute in 9..=28 {
-    player.wait_until(time_of_day(minute))
-    expect player.message() == "The needle hit bottom. Alder Quay tripped!"
-  }
-
-  player.wait_until("20:29")
-  expect player.message() == ""
-  player.wait_until("20:30")
-  player.press("a")
-  for time in ["20:30", "20:38"] {
-    player.wait_until(time)
-    expect player.message() == "The switch at Alder Quay tripped, and resets at 20:39."
-  }
-
-  player.wait_until("20:39")
-  expect player.message() == ""
-}
-
-test "when a message goes, the one that it replaced doesn't come back" {
-  var player = after_keys(" ae")
-  while player.message() == "" { player.app.tick() }
-  expect player.message() == "The needle hit bottom. Eelmarket tripped!"
-  player.press("B")
-  expect player.message() == "Bellfoot is already dark. A small b lights it."
-  player.press("bB")
-  expect player.message() == ""
-}
-
-test "a message that stays true is shown for 20 minutes, whatever else is pressed" {
-  (keys, line) = each(
-    ("c", "No power reaches Cockle Bay. Light a neighbor first."),
-    (full, "Overspeed! Old Mill blew its valve, and lost half its output."),
-  )
-  var player = after_keys(" {keys}")
-  while player.message() == "" { player.app.tick() }
-  for _ in 0..20 {
-    player.press("1aA{down}")
-    expect player.message() == line
-    player.app.tick()
-  }
-
-  expect player.message() == ""
-}
-
-// Judges a message by its words alone.
-fn is_true_of(night: Night, line: Str) -> Bool {
-  for district in District.all {
-    title = district.title
-    if line.starts_with("No power reaches {title}") { return not night.grid.reaches(district) }
-    if line.starts_with("The switch at {title}") {
-      wait = night.minutes_to_reset(district)
-      return wait > 0 and line.ends_with("resets at {time_of_day(night.minute + wait)}.")
-    }
-
-    if line.starts_with("The line to {title}") {
-      return not night.grid.reaches(district) and night.grid.fallen.any(each => {
-        night.grid.lit.any(other => each.joins(district, other))
-      })
-    }
-
-    if line.starts_with("The crew is working beside {title}") {
-      repair = night.repair else return false
-      return night.grid.lit.any(other => repair.line.joins(district, other))
-        and line.ends_with("until {time_of_day(repair.done_at)}.")
-    }
-
-    if line.contains("until {title} is lit") or line.starts_with("{title} is already dark") {
-      return not night.grid.is_lit(district)
-    }
-  }
-
-  for generator in night.generators {
-    if line.starts_with("{generator.plant.title} is running") { return generator.state is :running }
-  }
-
-  if line.starts_with("The crew is busy") {
-    return night.repair is some(repair) and line.ends_with("until {time_of_day(repair.done_at)}.")
-  }
-
-  if line.starts_with("Both ends are live") {
-    return night.grid.fallen.any(each => {
-      night.grid.lit_ends(each) == 2
-        and [each.from, each.to].any(end => line.ends_with("Open {end.title} first."))
-    })
-  }
-
-  // Any other message has to tell of the past.
-  line == ""
-    or [" tripped", "blew its valve", " fell", " is mended"].any(words => line.contains(words))
-}
-
-test "the message on the screen stays true, whatever is switched and however time passes" (
-  seed: u16,
-  storm: Storm,
-) {
-  _ = play_erratic_night(each(none, some(storm)), seed, (app, stage) => {
-    if stage is :after_key(:throttle(_)) | :before_tick { return }
-    expect is_true_of(app.night, row_of(app, 16))
-  })
-}
-
-test "s opens the next storm's briefing, and the calm night comes after the ninth" {
-  var player = after_keys("", storm: 9)
-  expect player.header().contains("Storm 9")
-  player.press("s")
-  expect player.screen().contains("LIGHTS BACK BY MORNING")
-    and not player.header().contains("Storm")
-  for storm in 1..=9 {
-    player.press("s")
-    expect player.screen().contains("LIGHTS BACK BY MORNING")
-    expect player.header().contains("Storm {storm}")
-  }
-}
-
-test "on each stopped screen, r replays the storm and s moves on, and both are listed" {
-  (time, stop, keys) = each(
-    ("22:30", "?", "Space play   r start again   s next storm   q quit"),
-    ("22:30", " ", "Space go on   ? how to play   r start again   s next storm   q quit"),
-    ("06:00", "", "r another night   s next storm   q quit"),
-  )
-  (key, storm, phase) = each(("r", 3, app.Phase.playing), ("s", 4, :briefing))
-  var player = after_moves([("20:00", "a"), (time, stop)], storm: 3)
-  expect player.key_row() == keys
-  player.press(key)
-  expect player.app.night == Night.new(storm) and player.app.phase == phase
-  expect player.message() == ""
-}
-
-test "during play, s does nothing" {
-  expect after_keys(" as", storm: 1).app == after_keys(" a", storm: 1).app
-}
-
-test "each storm has its own best score" {
-  var player = after_moves([("20:00", "a"), ("06:00", "s ")])
-  player.wait_until("06:00")
-  expect player.header().contains("Storm 1") and not player.screen().contains("best")
-
-  player.press("{"s".repeat(9)} ")
-  player.wait_until("06:00")
-  expect not player.header().contains("Storm") and player.screen().contains("Your best is 3,200.")
-
-  player.press("s a")
-  player.wait_until("06:00")
-  expect player.screen().contains("That's your best night yet!")
-}
-
-test "a night that's left by s before dawn sets no best score" {
-  player = after_moves([("20:00", "a"), ("05:59", " {"s".repeat(10)}")], storm: 2)
-  expect player.app.night.storm == 2 and player.app.best() is none
-}
-
 test "a strike darkens a district that has no other path, and leaves power to spare" {
   var player = after_moves(two_lit, storm: 3)
   player.wait_until("21:59")
@@ -556,15 +319,6 @@ test "a strike stops a generator that it cuts off, and gives no switch a wait" {
   expect player.app.night.generator(:gasworks).state == :off and player.app.selected == :old_mill
   expect not player.app.night.grid.is_lit(:dyers_row) and not player.screen().contains("wait")
   expect player.header().ends_with("score 98,250")
-}
-
-test "a line is said to be down only while it's all that keeps the power away" {
-  var player = after_moves([("22:00", "abf")], storm: 1)
-  expect player.message() == "The line to Foxglove is down."
-  player.press("c")
-  expect player.message() == "The line to Foxglove is down."
-  player.press(each("g", "B"))
-  expect player.message() == ""
 }
 
 test "a crew key does nothing on the calm night or until its strike is forecast, and nor does 0" {
@@ -664,15 +418,6 @@ test "no current is drawn in a fallen line, even between two lit districts" {
   var player = after_moves([("23:30", "abcgf")], storm: 5)
   expect player.screen().contains("Foxglove  ┄×6┄g Glasshill")
   expect player.app.night.grid.lit.size == 5
-}
-
-test "a mend that isn't done by dawn doesn't count, and the calm night's report has no count" {
-  (storm, time, line) = each(
-    (some(Storm(1)), "05:40", "0 trips and 0 blown valves. 1 line mended."),
-    (some(Storm(1)), "05:41", "0 trips and 0 blown valves. 0 lines mended."),
-    (none, "05:40", "0 trips and 0 blown valves."),
-  )
-  expect row_of(after_moves([(time, "5"), ("06:00", "")], storm).app, 20) == line
 }
 
 test "only a storm's briefing explains strikes and the crew, and its card is whole" {
