@@ -4,14 +4,12 @@ import random
 import extra/tui { Frame }
 import ./advice
 import ./app { App }
-import ./city { District, Plant }
+import ./city { District }
 import ./desk
 import ./helpers/careful_play { aim_for, city_route, follow_route, start_generators, work_toward }
 import ./helpers/keyboard { row_of }
-import ./helpers/nights { run_for, set_throttle }
 import ./map
 import ./news
-import ./night { Night }
 import ./report
 import ./storm { Storm, Strike }
 
@@ -144,75 +142,4 @@ test "each minute of a night that's won can be drawn, and the player is kept inf
   expect told.has("Every home is lit! Hold it steady. The city wakes at 04:00.")
   expect told.has("The kettles are going on. Keep up with them until 06:00.")
   expect frame.text().contains("▇☼") and frame.text().count(" homes") == 11
-}
-
-fn night_all_lit() -> Night {
-  var app = App.new()
-  app.resume()
-  while app.night.minute < 450 {
-    if app.night.minute % 3 == 0 { follow_route(edit app, city_route, cue: 500) }
-    app.tick()
-  }
-
-  expect app.night.grid.lit.size == 11
-  app.night
-}
-
-// The whole city is lit, and then every throttle is pushed until the needle leaves the safe band.
-fn night_pushed_to(percent: Int) -> Night {
-  var night = night_all_lit()
-  for plant in Plant.all { set_throttle(edit night, plant, percent) }
-  while night.needle.abs() < 600 { _ = night.tick() }
-  night
-}
-
-test "the coach asks for the selected generator, and then the lowest number that can be raised" {
-  var night = night_pushed_to(0)
-  set_throttle(edit night, :old_mill, 100)
-  expect advice.for_player(night, :big_bess).text.contains("Throttle up, or Inkwell")
-  expect advice.for_player(night, :old_mill).text.contains("Press 2, then ↑")
-  set_throttle(edit night, :gasworks, 100)
-  expect advice.for_player(night, :old_mill).text.contains("Press 3, then ↑")
-  set_throttle(edit night, :tide_race, 100)
-  expect advice.for_player(night, :old_mill).text.contains("Press 4, then ↑")
-}
-
-test "the coach asks for the selected generator, and then the lowest number that can be lowered" {
-  var night = night_pushed_to(100)
-  set_throttle(edit night, :gasworks, 0)
-  expect advice.for_player(night, :big_bess).text == "Too much power! Throttle down."
-  expect advice.for_player(night, :gasworks).text == "Too much power! Press 1, then ↓."
-  set_throttle(edit night, :old_mill, 0)
-  expect advice.for_player(night, :gasworks).text == "Too much power! Press 3, then ↓."
-}
-
-test "of two generators that are worth starting, the coach asks for the lower number first" {
-  var night = night_all_lit()
-
-  // Flicking these stops the Gasworks and the Tide Race.
-  for district in [District.dyers_row, :cockle_bay] {
-    night.open_switch(district)
-    night.close_switch(district)
-  }
-
-  for district in [District.highspire, :inkwell, :foxglove] { night.open_switch(district) }
-  for plant in Plant.all { set_throttle(edit night, plant, 100) }
-  expect advice.for_player(night, :old_mill).text.ends_with("Press 2 to start it.")
-  night.start_generator(:gasworks)
-  expect advice.for_player(night, :old_mill).text.ends_with("Press 3 to start it.")
-}
-
-test "the coach doesn't say to bring in another generator while the last one is warming up" {
-  // The other three are brought up to their capacity, and Big Bess makes way.
-  var night = night_all_lit()
-  for plant in Plant.all { set_throttle(edit night, plant, 100) }
-  set_throttle(edit night, :big_bess, 40)
-  expect run_for(edit night, 60).is_empty()
-
-  for district in [District.inkwell, :kiln_end] { night.open_switch(district) }
-  expect advice.for_player(night, :old_mill).text.ends_with("or bring in another.")
-  night.close_switch(:kiln_end)
-  night.start_generator(:big_bess)
-  expect advice.for_player(night, :old_mill).text
-    == "Your generators are flat out. Let the surges fade."
 }

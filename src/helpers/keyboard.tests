@@ -70,7 +70,9 @@ pub fn after_moves(moves: [Move], storm: Storm? = none) -> Player {
   player
 }
 
-// The tests of several subjects begin with one of these two.
+// The tests of several subjects begin with one of these three.
+pub const overloaded: List<Move> = [("20:00", full), ("20:20", "a"), ("20:25", "e")]
+
 pub const gasworks_started: List<Move> = [
   ("20:00", full),
   ("20:20", "a"),
