@@ -1,3 +1,4 @@
+import ./helpers/keyboard { after_moves, down, row_of, up }
 import ./helpers/nights { night_with, run_for, set_throttle }
 
 // The dial's ends are in columns 9 and 69.
@@ -41,4 +42,15 @@ test "a needle that has just left the safe band isn't drawn on its solid line" {
   set_throttle(edit night, :old_mill, 10)
   while zone_of(night.needle) is :safe { _ = night.tick() }
   expect dial_of(Night.new())[1].char_list()[column_of(night.needle)] == '╍'
+}
+
+test "the gauge is solid for the output, and shaded for its way to the throttle, up or down" {
+  var player = after_moves([("20:00", up.repeat(10))])
+  expect row_of(player.app, 21).contains(" ░░░░░░░░░░·········· ")
+  player.wait_until("20:09")
+  expect row_of(player.app, 21).contains(" ██░░░░░░░░·········· ")
+  player.wait_until("20:10")
+  player.press(down.repeat(9))
+  expect row_of(player.app, 21).words().list().join(" ")
+    == "1 Old Mill █▓·················· throttle 5% 240 of 2,400 kW"
 }

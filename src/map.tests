@@ -1,3 +1,4 @@
+import ./helpers/keyboard { after_moves, gasworks_started, row_of, up }
 import ./helpers/nights { night_with, run_for }
 
 fn map_after(districts: [District], minutes: Int = 0) -> List<Text> {
@@ -67,4 +68,26 @@ test "a booked line is marked in parentheses, whichever way it runs" {
   night.book_crew(:first)
   draw(edit frame, night, :old_mill)
   expect frame.text().lines()[row] == marked
+}
+
+test "a generator counts down its warm-up, and then has an empty gauge" {
+  var player = after_moves(gasworks_started)
+  for (time, figures) in [
+    ("21:10", "warm in 20"),
+    ("21:29", "warm in 1"),
+    ("21:30", "············"),
+  ] {
+    player.wait_until(time)
+    expect player.figures_under("2 Gasworks") == figures
+  }
+
+  expect row_of(player.app, 21).ends_with(" 0 of 3,000 kW")
+}
+
+test "a lit district shows its surge until that has nearly faded, and then its homes" {
+  var player = after_moves([("20:00", up.repeat(4)), ("20:15", "a")])
+  for (time, figures) in [("20:15", "surge 424"), ("20:59", "surge 41"), ("21:00", "400 homes")] {
+    player.wait_until(time)
+    expect player.figures_under("a Alder Quay") == figures
+  }
 }

@@ -19,6 +19,12 @@ test "a trip says how many districts it took with it" {
   expect player.screen().contains("Inkwell tripped, and took 2 districts with it!")
 }
 
+test "a trip that takes one district says so in the singular, and neither earns that minute" {
+  player = after_moves([("20:00", "abcgfC"), ("20:01", "")])
+  expect player.message() == "Foxglove tripped, and took 1 district with it!"
+  expect player.header().ends_with("score 950")
+}
+
 test "a message about a dark district or its neighbor goes when it's lit, and doesn't come back" {
   var player = after_keys(" b")
   expect player.message() == "No power reaches Bellfoot. Light a neighbor first."

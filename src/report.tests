@@ -7,6 +7,10 @@ test rank_of {
   0         => "Candle Seller"
   999_999   => "Candle Seller"
   1_000_000 => "Fuse Changer"
+  2_499_999 => "Fuse Changer"
+  2_500_000 => "Lamplighter"
+  3_999_999 => "Lamplighter"
+  4_000_000 => "Chief Engineer"
   4_999_999 => "Chief Engineer"
   5_000_000 => "Bringer of Dawn"
 }
@@ -48,6 +52,12 @@ test "the morning report counts mishaps, and remembers the best finished night" 
   player.press("a")
   player.wait(585)
   expect player.screen().contains("That's your best night yet!")
+}
+
+test "a night that only equals the best score hasn't beaten it" {
+  player = after_moves([("20:00", "a"), ("06:00", "ra"), ("06:00", "")])
+  expect player.app.night.score == 3200
+  expect row_of(player.app, 20) == "1 trip and 0 blown valves. Your best is 3,200."
 }
 
 test "a mend that isn't done by dawn doesn't count, and the calm night's report has no count" {

@@ -77,6 +77,13 @@ test "a trip that cuts off the selected generator gives the throttle keys back t
   expect player.screen().contains("Dyers Row tripped!") and player.app.selected == :old_mill
 }
 
+test "during play, the bottom row lists the keys, with the crew's only in a storm" {
+  expect after_keys(" ").key_row()
+    == "↑↓ throttle   1-4 generator   a-k close switch   A-K open it   Space pause"
+  expect after_keys(" ", storm: 1).key_row()
+    == "↑↓ throttle   1-4 generator   5-9 crew   a-k close   A-K open   Space pause"
+}
+
 test "during play, q only pauses and r does nothing" {
   var player = after_keys(" arq")
   expect player.app.phase == :paused and player.app.night.grid.lit == [:alder_quay]
@@ -106,6 +113,15 @@ test "a window that's too small pauses the game, and asks for more room" {
   player.resize((80, 24))
   player.wait(5)
   expect player.screen().contains("PAUSED") and player.app.night == App.new().night
+}
+
+test "the request for room gives both sizes, and wraps to fit" {
+  var player = after_keys(" ")
+  player.resize((70, 20))
+  lines = player.screen().lines().filter(line => not line.is_blank()).map(line => "{line.trim()}")
+  expect lines.size == 2
+  expect lines.join(" ")
+    == "This game needs 80 columns and 24 rows, and has 70 by 20. Enlarge the window, or press q."
 }
 
 test "q quits even in a tiny window" {
@@ -213,10 +229,11 @@ test "the crew keeps the far end of its line dark for 20 minutes, and mending li
   player.press("b")
   expect player.message() == "The crew is working beside Bellfoot until 22:20."
   player.wait_until("22:19")
-  expect not player.figures(:bellfoot).contains("›")
+  expect not player.figures_under("b Bellfoot").contains("›")
   player.wait_until("22:20")
   expect player.message() == "The line a–b is mended." and player.header().ends_with("score 88,700")
-  expect player.app.night.grid.lit == [:alder_quay] and player.figures(:bellfoot).starts_with("›")
+  expect player.app.night.grid.lit == [:alder_quay]
+    and player.figures_under("b Bellfoot").starts_with("›")
   player.press("b")
   expect player.app.night.grid.lit == [:alder_quay, :bellfoot]
 }
@@ -326,7 +343,8 @@ test "a line that's live at both ends is mended by opening one, and then carries
   for minute in 411..=430 {
     player.press("f")
     expect player.message() == "The crew is working beside Foxglove until 03:10."
-    expect player.app.night.grid.is_lit(:glasshill) and not player.figures(:foxglove).contains("›")
+    expect player.app.night.grid.is_lit(:glasshill)
+      and not player.figures_under("f Foxglove").contains("›")
     player.light_by(time_of_day(minute), loop_route)
   }
 
@@ -360,7 +378,8 @@ test "a booked crew starts as its line falls, with no key, and the mend is an or
 
   player.wait_until("22:20")
   expect player.message() == "The line a–b is mended." and player.header().ends_with("score 88,700")
-  expect player.app.night.grid.lit == [:alder_quay] and player.figures(:bellfoot).starts_with("›")
+  expect player.app.night.grid.lit == [:alder_quay]
+    and player.figures_under("b Bellfoot").starts_with("›")
 }
 
 test "once the crew is booked, that key and those of later strikes change nothing" {
@@ -505,7 +524,8 @@ test "the desk says that a booked crew is waiting, until it starts or I cancel" 
   var player = after_moves([("21:00", "5"), ("21:59", "abcgfh")], storm: 1)
   expect player.forecast() == "The line b–f falls at 22:00. Crew booked."
   player.wait_until("22:00")
-  expect player.figures(:highspire).starts_with("wait") and player.message() == "The line b–f fell!"
+  expect player.figures_under("h Highspire").starts_with("wait")
+    and player.message() == "The line b–f fell!"
   expect player.forecast() == "{forecast} Crew awaits a dark end."
 
   (key, crew) = each(("F", " Crew on b–f until 22:20."), ("0", ""))

@@ -99,13 +99,13 @@ pub fn Player.coach(self) -> Text { row_of(@app, 22) }
 
 pub fn Player.key_row(self) -> Text { row_of(@app, 23) }
 
-// The figures under a district's nameplate.
-pub fn Player.figures(edit self, district: District) -> Text {
+// The figures under a nameplate on the map, such as "2 Gasworks".
+pub fn Player.figures_under(edit self, plate: Str) -> Text {
   rows = @screen().lines().map(row => "{row}")
-  plate = "{district.key} {district.title}"
   row = rows.find_where(each => each.contains(plate)) else panic("it isn't on the map")
   column = rows[row].cut_text(plate).0.char_count()
-  "{rows[row + 1].pad_end(80).char_list()[column..column + 12].map(char => "{char}").join("").trim()}"
+  cells = rows[row + 1].pad_end(80).char_list()[column..column + 12].map(char => "{char}")
+  "{cells.join("").trim()}"
 }
 
 // Plays carefully until `time`, lighting these districts in order.
