@@ -1,0 +1,137 @@
+// The crew, which mends the lines that a storm brings down. It's either sent to a line, or booked
+// ahead for one. The claims that always hold of it are on Night, in night.stet.
+part of night
+
+pub const mend_minutes = 20
+
+// What the crew is doing. The line is whole once the clock gets to `done_at`.
+pub data Repair { line: Line, done_at: Int }
+
+// No line is down before its time, and a booked crew is never left idle: its line is the next to
+// fall, or else it's down and the crew is busy elsewhere or both ends are lit. A tick's steps break
+// this on the way, so it's App that claims it of every night that's played.
+pub spec fn Night.is_on_schedule(self) -> Bool {
+  storm = @storm else return @booking is none
+  (every strike: Strike {
+    if @grid.fallen.has(strike.line_in(storm)) { strike.minute <= @minute }
+  })
+    and if @booking is some(line) {
+      if not @grid.fallen.has(line) {
+        strike_after(@minute) is some(strike) and strike.line_in(storm) == line
+      } else if @repair is some(repair) {
+        repair.line != line
+      } else {
+        @grid.lit.has(line.from) and @grid.lit.has(line.to)
+      }
+    }
+}
+
+// Whether lighting this district would leave both ends of the crew's line lit.
+pub fn Night.endangers_crew(self, district: District) -> Bool {
+  @repair is some(repair) and @grid.lit.any(other => repair.line.joins(district, other))
+}
+
+// This strike's line, if it's down and the crew isn't on it.
+pub fn Night.line_needing_crew(self, strike: Strike) -> Line? {
+  line = strike.line_in(try @storm)
+  if @grid.fallen.has(line) and @repair?.line != line { line } else { none }
+}
+
+// A crew that's free goes to the strike's line, if that's down and has a dark end.
+pub spec fn Night.is_after_sending(self, before: Night, strike: Strike) -> Bool {
+  storm = before.storm else return self == before
+  line = strike.line_in(storm)
+  if before.repair is none
+      and before.grid.fallen.has(line)
+      and not (before.grid.lit.has(line.from) and before.grid.lit.has(line.to)) {
+    @grid == before.grid
+      and @generators == before.generators
+      and @repair is some(repair)
+      and repair.line == line
+      and repair.done_at == @minute + 20
+  } else {
+    self == before
+  }
+}
+
+// Does nothing if the line isn't down, or the crew is already there.
+pub fn Night.send_crew(edit self, strike: Strike) {
+  claim @is_after_sending(old self, strike)
+  claim succeeds == (@line_needing_crew(strike) is none)
+
+  line = @line_needing_crew(strike) else return
+  if @repair is some(repair) { fail Refusal.crew_busy(repair.done_at) }
+  if @grid.lit_ends(line) == 2 { fail Refusal.both_ends_live(line) }
+  @repair = Repair { line, done_at: @minute + mend_minutes }
+}
+
+// This strike's line, if it's the next to fall.
+pub fn Night.forecast_line(self, strike: Strike) -> Line? {
+  spec is_next = @minute < strike.minute
+    and every other: Strike { other.minute <= @minute or strike.minute <= other.minute }
+  claim result == if is_next and @storm is some(storm) { strike.line_in(storm) } else { none }
+
+  if strike_after(@minute) == strike { strike.line_in(try @storm) } else { none }
+}
+
+// The booking is all that changes, so it lights nothing, darkens nothing and moves no crew.
+pub spec fn Night.is_after_booking(self, before: Night, line: Line?) -> Bool {
+  @booking == line
+    and @is_same_moment_as(before)
+    and @grid == before.grid
+    and @generators == before.generators
+    and @repair == before.repair
+}
+
+// Replaces any other booking. Does nothing unless this strike is the one forecast.
+pub fn Night.book_crew(edit self, strike: Strike) {
+  claim @is_after_booking(old self, @forecast_line(strike) else old @booking)
+
+  @booking = @forecast_line(strike) else return
+}
+
+pub fn Night.cancel_booking(edit self) {
+  claim @is_after_booking(old self, none)
+
+  @booking = none
+}
+
+// A crew that was free has begun on its booked line if that's down and has a dark end, which uses
+// the booking up. Otherwise the crew and the booking are as they were.
+spec fn Night.has_followed_booking(self, booked: Line?, work: Repair?) -> Bool {
+  if work is none
+      and booked is some(line)
+      and @grid.fallen.has(line)
+      and not (@grid.lit.has(line.from) and @grid.lit.has(line.to)) {
+    @booking is none
+      and @repair is some(repair)
+      and repair.line == line
+      and repair.done_at == @minute + 20
+  } else {
+    @booking == booked and @repair == work
+  }
+}
+
+fn Night.take_up_booking(edit self) {
+  line = @booking else return
+  if @repair is none and @grid.fallen.has(line) and @grid.lit_ends(line) < 2 {
+    @repair = Repair { line, done_at: @minute + mend_minutes }
+    @booking = none
+  }
+}
+
+// Returns the line that's mended in this minute. One of its ends is dark, so no light changes.
+fn Night.finish_repair(edit self) -> Line? {
+  claim result == if (old @repair)?.done_at == @minute + 1 { (old @repair)?.line } else { none }
+  claim @repair == if result is none { old @repair } else { none }
+  claim @grid.lit == (old @grid).lit
+  claim every line: Line {
+    @grid.fallen.has(line) == ((old @grid).fallen.has(line) and result != line)
+  }
+
+  repair = try @repair
+  if repair.done_at > @minute + 1 { return none }
+  @grid.mend(repair.line)
+  @repair = none
+  repair.line
+}
