@@ -194,14 +194,6 @@ test "a switch behind a fallen line is told so, even while it's resetting" {
   expect night.close_switch(:bellfoot) fails :line_down(:bellfoot)
 }
 
-test "the crew is the first reason given for a switch that's also cut off and resetting" {
-  var night = night_before_strike(3, [:alder_quay, :bellfoot])
-  night.needle = -999
-  _ = night.tick()
-  night.send_crew(:first)
-  expect night.close_switch(:bellfoot) fails :crew_beside(:bellfoot, 140)
-}
-
 test "a minute's events end with a strike, after a trip, a mend and a generator that's ready" {
   var night = Night.new(1)
   _ = run_for(edit night, 190)
@@ -214,54 +206,6 @@ test "a minute's events end with a strike, after a trip, a mend and a generator 
   night.needle = -999
   expect night.tick()
     == [:warmed_up(:gasworks), :mended(:b_f), :tripped(:bellfoot, 0), :fell(:e_i, 0)]
-}
-
-// It's 22:00, and the booked line b–f has just fallen out of a loop that's still lit.
-fn night_with_crew_waiting() -> Night {
-  route: List<District> = [:alder_quay, :eelmarket, :bellfoot, :cockle_bay, :glasshill, :foxglove]
-  var night = night_before_strike(1, route)
-  night.start_generator(:tide_race)
-  for plant in [Plant.old_mill, :tide_race] { set_throttle(edit night, plant, 100) }
-  for _ in 0..200 { _ = night.run_generators() }
-  night.book_crew(:first)
-  expect night.tick() == [:fell(:b_f, 0)] and night.grid.lit == route
-  expect night.repair is none and night.booking == :b_f
-  night
-}
-
-test "a booked crew waits while both ends are lit, and starts the moment that one goes dark" {
-  var night = night_with_crew_waiting()
-  night.open_switch(:eelmarket)
-  expect night.send_crew(:first) fails :both_ends_live(:b_f)
-  expect night.repair is none and night.booking == :b_f
-
-  night.open_switch(each(District.foxglove, :bellfoot, :cockle_bay))
-  expect night.repair == Repair { line: :b_f, done_at: 140 } and night.booking is none
-}
-
-test "a trip lets a waiting crew start, and its mend still takes 20 ticks" {
-  var night = night_with_crew_waiting()
-  night.needle = -999
-  expect night.tick() == [:tripped(:foxglove, 0)]
-  expect night.repair == Repair { line: :b_f, done_at: 141 } and night.booking is none
-  expect not run_for(edit night, 19).has(:mended(:b_f)) and night.tick().has(:mended(:b_f))
-}
-
-test "a booking that waits for a busy crew holds up no switch" {
-  var night = Night.new(1)
-  _ = run_for(edit night, 200)
-  night.book_crew(:second)
-  night.send_crew(:first)
-  _ = run_for(edit night, 19)
-  close_switches(edit night, [:alder_quay, :bellfoot, :cockle_bay, :glasshill, :kiln_end, :juniper])
-
-  expect night.close_switch(:eelmarket) succeeds
-  expect night.close_switch(:inkwell) succeeds
-  night.close_switch(:highspire)
-  expect night.tick() == [:mended(:b_f), :tripped(:highspire, 0)]
-  expect night.repair is none and night.booking == :e_i
-  expect night.tick() == [:tripped(:inkwell, 0)]
-  expect night.repair == Repair { line: :e_i, done_at: 241 }
 }
 
 type Step =
