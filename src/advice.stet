@@ -1,10 +1,10 @@
 // The line of coaching under the desk, which says what most needs doing.
 import ./city { District, Plant }
 import ./generator { Generator, Nudge }
-import ./hours { night_minutes }
+import ./hours { night_minutes, time_of_day }
 import ./load { morning_rush }
 import ./needle { dial_end, zone_of }
-import ./news { News, time_of_day }
+import ./news { News }
 import ./night { Night, after_one_tick, mend_minutes }
 import ./storm { Strike, line_falling_at }
 

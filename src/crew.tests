@@ -5,7 +5,7 @@ import ./helpers/careful_play { loop_route }
 import ./helpers/keyboard { Move, Player, after_keys, after_moves, row_of, two_lit }
 import ./helpers/nights { close_switches, run_for, set_throttle }
 import ./helpers/random_play { play_hasty_nights }
-import ./news { time_of_day }
+import ./hours { time_of_day }
 
 // --- Sending the crew ---
 

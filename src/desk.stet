@@ -3,8 +3,8 @@
 import extra/tui { Frame, Style }
 import ./drawing { kilowatts, put_before, put_centered }
 import ./generator { Generator }
+import ./hours { time_of_day }
 import ./needle { Needle, Zone, dial_end, zone_of }
-import ./news { time_of_day }
 import ./night { Night }
 import ./palette
 import ./storm { strike_after }

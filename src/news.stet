@@ -1,5 +1,6 @@
 // What the player is told about something that has just happened.
 import ./city { District, Line }
+import ./hours { time_of_day }
 import ./night { Event, Night, Refusal }
 
 pub type Tone = calm | good | warning | bad
@@ -121,15 +122,4 @@ fn of_already_dark(district: District) -> News {
     text: "{district.title} is already dark. A small {district.key} lights it.",
     tone: :warning,
   }
-}
-
-pub fn time_of_day(minute: Int) -> Text {
-  "{((20 + minute / 60) % 24).zero_pad(2)}:{(minute % 60).zero_pad(2)}"
-}
-
-test time_of_day {
-  0   => "20:00"
-  239 => "23:59"
-  240 => "00:00"
-  600 => "06:00"
 }

@@ -2,8 +2,7 @@
 import extra/tui { Frame }
 import ./city { total_households }
 import ./drawing { put_centered }
-import ./hours { night_minutes }
-import ./news { time_of_day }
+import ./hours { night_minutes, time_of_day }
 import ./night { Event, Night }
 import ./palette
 

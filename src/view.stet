@@ -7,9 +7,9 @@ import ./briefing
 import ./city { District, Plant, total_households }
 import ./desk
 import ./drawing { put_before, put_centered }
-import ./hours { night_minutes }
+import ./hours { night_minutes, time_of_day }
 import ./map
-import ./news { News, Tone, time_of_day }
+import ./news { News, Tone }
 import ./night { Night }
 import ./palette
 import ./report

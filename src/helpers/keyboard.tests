@@ -3,7 +3,7 @@ import extra/term_ui as ui
 import extra/tui { Frame }
 import ../app { App }
 import ../city { District }
-import ../news { time_of_day }
+import ../hours { time_of_day }
 import ../storm { Storm }
 import ../view { board_of }
 import ./careful_play { follow_route }
