@@ -45,6 +45,9 @@ pub table Line | from: District | to: District {
   j_k          | :juniper       | :kiln_end
 }
 
+// `end_to_open` relies on this to break a tie.
+claim every line: Line { line.from.key < line.to.key }
+
 pub fn Line.joins(self, a: District, b: District) -> Bool {
   @from == a and @to == b or @from == b and @to == a
 }
