@@ -1,4 +1,4 @@
-import ./helpers/keyboard { after_moves, down, row_of, up }
+import ./helpers/keyboard { after_keys, after_moves, down, row_of, up }
 import ./helpers/nights { night_with, run_for, set_throttle }
 
 // The dial's ends are in columns 9 and 69.
@@ -53,4 +53,21 @@ test "the gauge is solid for the output, and shaded for its way to the throttle,
   player.press(down.repeat(9))
   expect row_of(player.app, 21).words().list().join(" ")
     == "1 Old Mill █▓·················· throttle 5% 240 of 2,400 kW"
+}
+
+test "the desk forecasts each strike until the last has come" {
+  var player = after_keys("", storm: 1)
+  expect player.forecast() == "The line b–f falls at 22:00. 5 books the crew."
+  player.press(" ")
+  for (time, forecast) in [
+    ("21:59", "The line b–f falls at 22:00. 5 books the crew."),
+    ("22:00", "The line e–i falls at 23:30. 6 books the crew."),
+    ("03:59", "The line b–c falls at 04:00. 9 books the crew."),
+    ("04:00", ""),
+  ] {
+    player.wait_until(time)
+    expect player.forecast() == forecast
+  }
+
+  expect after_keys(" ").forecast() == ""
 }

@@ -91,3 +91,9 @@ test "a lit district shows its surge until that has nearly faded, and then its h
     expect player.figures_under("a Alder Quay") == figures
   }
 }
+
+test "no current is drawn in a fallen line, even between two lit districts" {
+  var player = after_moves([("23:30", "abcgf")], storm: 5)
+  expect player.screen().contains("Foxglove  ┄×6┄g Glasshill")
+  expect player.app.night.grid.lit.size == 5
+}

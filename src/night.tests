@@ -1,3 +1,4 @@
+import ./helpers/keyboard { after_moves, gasworks_started, two_lit }
 import ./helpers/nights { close_switches, night_with, run_for, set_throttle }
 
 test "a switch that's closed on an idle mill trips, and can't be closed for 30 minutes" {
@@ -177,6 +178,32 @@ test "districts that a strike leaves with no path earn nothing, and their genera
   expect District.all.all(district => night.minutes_to_reset(district) == 0)
   expect night.close_switch(:bellfoot) fails :line_down(:bellfoot)
   expect night.close_switch(:cockle_bay) fails :no_power(:cockle_bay)
+}
+
+test "a strike darkens a district that has no other path, and leaves power to spare" {
+  var player = after_moves(two_lit, storm: 3)
+  player.wait_until("21:59")
+  expect player.header().ends_with("score 80,300")
+  player.wait_until("22:00")
+  expect player.header().ends_with("score 80,700") and player.app.night.grid.lit == [:alder_quay]
+  expect player.message() == "The line a–b fell, and 1 district went dark!"
+  player.press("b")
+  expect player.message() == "The line to Bellfoot is down."
+  player.wait_until("22:08")
+  expect player.message() == "Overspeed! Old Mill blew its valve, and lost half its output."
+  expect player.app.night.grid.lit == [:alder_quay] and not player.screen().contains("wait")
+}
+
+test "a strike stops a generator that it cuts off, and gives no switch a wait" {
+  var player = after_moves(gasworks_started + [("21:20", "1{keyboard.down.repeat(7)}")], storm: 5)
+  player.wait_until("21:59")
+  expect player.app.night.generator(:gasworks).state == :running
+  expect player.header().ends_with("score 97,400")
+  player.press(each("", "2"))
+  player.wait_until("22:00")
+  expect player.app.night.generator(:gasworks).state == :off and player.app.selected == :old_mill
+  expect not player.app.night.grid.is_lit(:dyers_row) and not player.screen().contains("wait")
+  expect player.header().ends_with("score 98,250")
 }
 
 test "a trip in the minute of a strike comes first, and can take away the other path" {

@@ -7,7 +7,8 @@ import ./app { App }
 import ./city { District }
 import ./desk
 import ./helpers/careful_play { aim_for, city_route, follow_route, start_generators, work_toward }
-import ./helpers/keyboard { row_of }
+import ./helpers/keyboard { Move, after_moves, full, gasworks_started, overloaded, row_of }
+import ./helpers/random_play { play_erratic_night }
 import ./map
 import ./news
 import ./report
@@ -142,4 +143,23 @@ test "each minute of a night that's won can be drawn, and the player is kept inf
   expect told.has("Every home is lit! Hold it steady. The city wakes at 04:00.")
   expect told.has("The kettles are going on. Keep up with them until 06:00.")
   expect frame.text().contains("▇☼") and frame.text().count(" homes") == 11
+}
+
+// The scores below are pinned, so that no change to the rules goes unnoticed.
+fn score_after(moves: [Move]) -> Int {
+  var player = after_moves(moves)
+  player.wait_until("06:00")
+  player.app.night.score
+}
+
+test "the same keys at the same minutes always give the same score" {
+  refused_and_opened: List<Move> = [("21:30", "{full}k4"), ("21:38", "b"), ("22:00", "c3BBbf")]
+  expect score_after(overloaded) == 236_050
+  expect score_after(gasworks_started) == 746_750
+  expect score_after(gasworks_started + refused_and_opened) == 1_029_350
+}
+
+test "erratic play on the calm night scores what it always has" {
+  expect List.filled_by(6, seed => play_erratic_night(none, seed, (_, _) => {}).night.score)
+    == [609_400, 611_750, 341_950, 468_600, 396_400, 368_150]
 }

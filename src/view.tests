@@ -1,7 +1,5 @@
-import ./helpers/keyboard {
-  Move, after_keys, after_moves, down, full, gasworks_started, overloaded, two_lit, up,
-}
-import ./helpers/random_play { play_erratic_night }
+// The keys, the briefing and the window.
+import ./helpers/keyboard { after_keys, after_moves, down, up }
 
 // Drawing just the board is quicker than going through a session.
 pub fn board_of(app: App) -> Frame {
@@ -102,6 +100,25 @@ test "the briefing comes first, and ? brings it back and stops the clock" {
   expect player.app.phase == :playing and player.app.night.grid.lit == [:alder_quay]
 }
 
+test "only a storm's briefing explains strikes and the crew, and its card is whole" {
+  var player = after_keys("")
+  expect not player.screen().contains("crew")
+  player.press("s")
+  card = player.screen().lines()[2..16].map(row => "{row.trim()}")
+  expect card[0].starts_with("╭─") and card[13] == "╰{"─".repeat(74)}╯"
+  expect card[1..13].all(row => row.starts_with("│ ") and row.ends_with(" │"))
+  for words in [
+    "Tallowmere is dark",
+    "strikes five lines",
+    "5-9   Send your one crew",
+    "stay dark",
+    "books the crew, shown as (!!)",
+    "0 cancels",
+  ] {
+    expect card.any(row => row.contains(words))
+  }
+}
+
 test "a window that's too small pauses the game, and asks for more room" {
   var player = after_keys(" ")
   player.resize(each((79, 24), (80, 23)))
@@ -163,91 +180,5 @@ test "whatever is typed, the screen shows the score, the needle and the news" (
     if player.app.message is some(latest) {
       expect screen.contains(news.of_message(latest, player.app.night).text)
     }
-  }
-}
-
-fn score_after(moves: [Move]) -> Int {
-  var player = after_moves(moves)
-  player.wait_until("06:00")
-  player.app.night.score
-}
-
-test "the same keys at the same minutes always give the same score" {
-  refused_and_opened: List<Move> = [("21:30", "{full}k4"), ("21:38", "b"), ("22:00", "c3BBbf")]
-  expect score_after(overloaded) == 236_050
-  expect score_after(gasworks_started) == 746_750
-  expect score_after(gasworks_started + refused_and_opened) == 1_029_350
-}
-
-test "erratic play on the calm night scores what it always has" {
-  expect List.filled_by(6, seed => play_erratic_night(none, seed, (_, _) => {}).night.score)
-    == [609_400, 611_750, 341_950, 468_600, 396_400, 368_150]
-}
-
-test "a strike darkens a district that has no other path, and leaves power to spare" {
-  var player = after_moves(two_lit, storm: 3)
-  player.wait_until("21:59")
-  expect player.header().ends_with("score 80,300")
-  player.wait_until("22:00")
-  expect player.header().ends_with("score 80,700") and player.app.night.grid.lit == [:alder_quay]
-  expect player.message() == "The line a–b fell, and 1 district went dark!"
-  player.press("b")
-  expect player.message() == "The line to Bellfoot is down."
-  player.wait_until("22:08")
-  expect player.message() == "Overspeed! Old Mill blew its valve, and lost half its output."
-  expect player.app.night.grid.lit == [:alder_quay] and not player.screen().contains("wait")
-}
-
-test "a strike stops a generator that it cuts off, and gives no switch a wait" {
-  var player = after_moves(gasworks_started + [("21:20", "1{down.repeat(7)}")], storm: 5)
-  player.wait_until("21:59")
-  expect player.app.night.generator(:gasworks).state == :running
-  expect player.header().ends_with("score 97,400")
-  player.press(each("", "2"))
-  player.wait_until("22:00")
-  expect player.app.night.generator(:gasworks).state == :off and player.app.selected == :old_mill
-  expect not player.app.night.grid.is_lit(:dyers_row) and not player.screen().contains("wait")
-  expect player.header().ends_with("score 98,250")
-}
-
-test "the desk forecasts each strike until the last has come" {
-  var player = after_keys("", storm: 1)
-  expect player.forecast() == "The line b–f falls at 22:00. 5 books the crew."
-  player.press(" ")
-  for (time, forecast) in [
-    ("21:59", "The line b–f falls at 22:00. 5 books the crew."),
-    ("22:00", "The line e–i falls at 23:30. 6 books the crew."),
-    ("03:59", "The line b–c falls at 04:00. 9 books the crew."),
-    ("04:00", ""),
-  ] {
-    player.wait_until(time)
-    expect player.forecast() == forecast
-  }
-
-  expect after_keys(" ").forecast() == ""
-}
-
-test "no current is drawn in a fallen line, even between two lit districts" {
-  var player = after_moves([("23:30", "abcgf")], storm: 5)
-  expect player.screen().contains("Foxglove  ┄×6┄g Glasshill")
-  expect player.app.night.grid.lit.size == 5
-}
-
-test "only a storm's briefing explains strikes and the crew, and its card is whole" {
-  var player = after_keys("")
-  expect not player.screen().contains("crew")
-  player.press("s")
-  card = player.screen().lines()[2..16].map(row => "{row.trim()}")
-  expect card[0].starts_with("╭─") and card[13] == "╰{"─".repeat(74)}╯"
-  expect card[1..13].all(row => row.starts_with("│ ") and row.ends_with(" │"))
-  for words in [
-    "Tallowmere is dark",
-    "strikes five lines",
-    "5-9   Send your one crew",
-    "stay dark",
-    "books the crew, shown as (!!)",
-    "0 cancels",
-  ] {
-    expect card.any(row => row.contains(words))
   }
 }
