@@ -251,7 +251,7 @@ fn strike_to_mend(night: Night) -> Strike? {
     }
   }
 
-  if night.repair is not none or night.minute + mend_minutes > night_minutes { return none }
+  if night.mend is not none or night.minute + mend_minutes > night_minutes { return none }
   Strike.all.first_where(strike => {
     night.line_needing_crew(strike) is some(line) and night.grid.lit_ends(line) == 1
   })
@@ -262,10 +262,10 @@ fn strike_to_mend(night: Night) -> Strike? {
 fn sends_crew_beside_light(night: Night, strike: Strike) -> Bool {
   var next = copy night
   next.send_crew(strike) catch _ { return false }
-  next.repair != night.repair
-    and next.repair is some(repair)
-    and repair.done_at <= night_minutes
-    and night.grid.is_lit(repair.line.from) != night.grid.is_lit(repair.line.to)
+  next.mend != night.mend
+    and next.mend is some(mend)
+    and mend.done_at <= night_minutes
+    and night.grid.is_lit(mend.line.from) != night.grid.is_lit(mend.line.to)
 }
 
 fn ready_districts(night: Night) -> List<District> {

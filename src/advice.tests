@@ -550,10 +550,10 @@ fn useful_crew_key(night: Night) -> Char? {
   Strike.all.first_where(strike => {
     var sent = copy night
     sent.send_crew(strike) catch _ { return false }
-    night.repair is none
-      and sent.repair is some(repair)
-      and repair.done_at <= 600
-      and night.grid.lit_ends(repair.line) == 1
+    night.mend is none
+      and sent.mend is some(mend)
+      and mend.done_at <= 600
+      and night.grid.lit_ends(mend.line) == 1
   })?.key
 }
 

@@ -153,8 +153,8 @@ pub fn App.obey(edit self, command: Command) {
         @has_just_said(:already_dark(district))
       :select(plant) if @night.generator(plant).state is :off =>
         @has_just_said(:refusal(:cut_off(plant)))
-      :call_crew(strike) if @night.line_needing_crew(strike) is some(line) => match @night.repair {
-        some(repair) => @has_just_said(:refusal(:crew_busy(repair.done_at)))
+      :call_crew(strike) if @night.line_needing_crew(strike) is some(line) => match @night.mend {
+        some(mend) => @has_just_said(:refusal(:crew_busy(mend.done_at)))
         none => @has_just_said(:refusal(:both_ends_live(line)))
       }
       else => @keeps_true_message_of(old self)

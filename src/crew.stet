@@ -5,7 +5,7 @@ part of night
 pub const mend_minutes = 20
 
 // What the crew is doing. The line is whole once the clock gets to `done_at`.
-pub data Repair { line: Line, done_at: Int }
+pub data Mend { line: Line, done_at: Int }
 
 // No line is down before its time, and a booked crew is never left idle: its line is the next to
 // fall, or else it's down and the crew is busy elsewhere or both ends are lit. A tick's steps break
@@ -18,8 +18,8 @@ pub spec fn Night.is_on_schedule(self) -> Bool {
     and if @booking is some(line) {
       if not @grid.fallen.has(line) {
         strike_after(@minute) is some(strike) and strike.line_in(storm) == line
-      } else if @repair is some(repair) {
-        repair.line != line
+      } else if @mend is some(mend) {
+        mend.line != line
       } else {
         @grid.lit.has(line.from) and @grid.lit.has(line.to)
       }
@@ -28,27 +28,27 @@ pub spec fn Night.is_on_schedule(self) -> Bool {
 
 // Whether lighting this district would leave both ends of the crew's line lit.
 pub fn Night.endangers_crew(self, district: District) -> Bool {
-  @repair is some(repair) and @grid.lit.any(other => repair.line.joins(district, other))
+  @mend is some(mend) and @grid.lit.any(other => mend.line.joins(district, other))
 }
 
 // This strike's line, if it's down and the crew isn't on it.
 pub fn Night.line_needing_crew(self, strike: Strike) -> Line? {
   line = strike.line_in(try @storm)
-  if @grid.fallen.has(line) and @repair?.line != line { line } else { none }
+  if @grid.fallen.has(line) and @mend?.line != line { line } else { none }
 }
 
 // A crew that's free goes to the strike's line, if that's down and has a dark end.
 pub spec fn Night.is_after_sending(self, before: Night, strike: Strike) -> Bool {
   storm = before.storm else return self == before
   line = strike.line_in(storm)
-  if before.repair is none
+  if before.mend is none
       and before.grid.fallen.has(line)
       and not (before.grid.lit.has(line.from) and before.grid.lit.has(line.to)) {
     @grid == before.grid
       and @generators == before.generators
-      and @repair is some(repair)
-      and repair.line == line
-      and repair.done_at == @minute + 20
+      and @mend is some(mend)
+      and mend.line == line
+      and mend.done_at == @minute + 20
   } else {
     self == before
   }
@@ -60,9 +60,9 @@ pub fn Night.send_crew(edit self, strike: Strike) {
   claim succeeds == (@line_needing_crew(strike) is none)
 
   line = @line_needing_crew(strike) else return
-  if @repair is some(repair) { fail Refusal.crew_busy(repair.done_at) }
+  if @mend is some(mend) { fail Refusal.crew_busy(mend.done_at) }
   if @grid.lit_ends(line) == 2 { fail Refusal.both_ends_live(line) }
-  @repair = Repair { line, done_at: @minute + mend_minutes }
+  @mend = Mend { line, done_at: @minute + mend_minutes }
 }
 
 // This strike's line, if it's the next to fall.
@@ -80,7 +80,7 @@ pub spec fn Night.is_after_booking(self, before: Night, line: Line?) -> Bool {
     and @is_same_moment_as(before)
     and @grid == before.grid
     and @generators == before.generators
-    and @repair == before.repair
+    and @mend == before.mend
 }
 
 // Replaces any other booking. Does nothing unless this strike is the one forecast.
@@ -98,40 +98,37 @@ pub fn Night.cancel_booking(edit self) {
 
 // A crew that was free has begun on its booked line if that's down and has a dark end, which uses
 // the booking up. Otherwise the crew and the booking are as they were.
-spec fn Night.has_followed_booking(self, booked: Line?, work: Repair?) -> Bool {
+spec fn Night.has_followed_booking(self, booked: Line?, work: Mend?) -> Bool {
   if work is none
       and booked is some(line)
       and @grid.fallen.has(line)
       and not (@grid.lit.has(line.from) and @grid.lit.has(line.to)) {
-    @booking is none
-      and @repair is some(repair)
-      and repair.line == line
-      and repair.done_at == @minute + 20
+    @booking is none and @mend is some(mend) and mend.line == line and mend.done_at == @minute + 20
   } else {
-    @booking == booked and @repair == work
+    @booking == booked and @mend == work
   }
 }
 
 fn Night.take_up_booking(edit self) {
   line = @booking else return
-  if @repair is none and @grid.fallen.has(line) and @grid.lit_ends(line) < 2 {
-    @repair = Repair { line, done_at: @minute + mend_minutes }
+  if @mend is none and @grid.fallen.has(line) and @grid.lit_ends(line) < 2 {
+    @mend = Mend { line, done_at: @minute + mend_minutes }
     @booking = none
   }
 }
 
 // Returns the line that's mended in this minute. One of its ends is dark, so no light changes.
-fn Night.finish_repair(edit self) -> Line? {
-  claim result == if (old @repair)?.done_at == @minute + 1 { (old @repair)?.line } else { none }
-  claim @repair == if result is none { old @repair } else { none }
+fn Night.finish_mend(edit self) -> Line? {
+  claim result == if (old @mend)?.done_at == @minute + 1 { (old @mend)?.line } else { none }
+  claim @mend == if result is none { old @mend } else { none }
   claim @grid.lit == (old @grid).lit
   claim every line: Line {
     @grid.fallen.has(line) == ((old @grid).fallen.has(line) and result != line)
   }
 
-  repair = try @repair
-  if repair.done_at > @minute + 1 { return none }
-  @grid.mend(repair.line)
-  @repair = none
-  repair.line
+  mend = try @mend
+  if mend.done_at > @minute + 1 { return none }
+  @grid.mend(mend.line)
+  @mend = none
+  mend.line
 }

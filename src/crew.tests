@@ -91,7 +91,7 @@ test "either end of the crew's line can be lit, so long as the other is dark" {
 }
 
 test "the crew can't be sent during a pause" {
-  expect after_moves([("22:00", " 5")], storm: 1).app.night.repair is none
+  expect after_moves([("22:00", " 5")], storm: 1).app.night.mend is none
 }
 
 test "a line that's live at both ends is mended by opening one, and then carries a loop" {
@@ -230,9 +230,9 @@ test "a booking that waits for a busy crew holds up no switch" {
   expect night.close_switch(:inkwell) succeeds
   night.close_switch(:highspire)
   expect night.tick() == [:mended(:b_f), :tripped(:highspire, 0)]
-  expect night.repair is none and night.booking == :e_i
+  expect night.mend is none and night.booking == :e_i
   expect night.tick() == [:tripped(:inkwell, 0)]
-  expect night.repair == Repair { line: :e_i, done_at: 241 }
+  expect night.mend == Mend { line: :e_i, done_at: 241 }
 }
 
 // --- A booking that waits for a dark end ---
@@ -246,7 +246,7 @@ fn night_with_crew_waiting() -> Night {
   for _ in 0..200 { _ = night.run_generators() }
   night.book_crew(:first)
   expect night.tick() == [:fell(:b_f, 0)] and night.grid.lit == route
-  expect night.repair is none and night.booking == :b_f
+  expect night.mend is none and night.booking == :b_f
   night
 }
 
@@ -254,17 +254,17 @@ test "a booked crew waits while both ends are lit, and starts the moment that on
   var night = night_with_crew_waiting()
   night.open_switch(:eelmarket)
   expect night.send_crew(:first) fails :both_ends_live(:b_f)
-  expect night.repair is none and night.booking == :b_f
+  expect night.mend is none and night.booking == :b_f
 
   night.open_switch(each(District.foxglove, :bellfoot, :cockle_bay))
-  expect night.repair == Repair { line: :b_f, done_at: 140 } and night.booking is none
+  expect night.mend == Mend { line: :b_f, done_at: 140 } and night.booking is none
 }
 
 test "a trip lets a waiting crew start, and its mend still takes 20 ticks" {
   var night = night_with_crew_waiting()
   night.needle = -999
   expect night.tick() == [:tripped(:foxglove, 0)]
-  expect night.repair == Repair { line: :b_f, done_at: 141 } and night.booking is none
+  expect night.mend == Mend { line: :b_f, done_at: 141 } and night.booking is none
   expect not run_for(edit night, 19).has(:mended(:b_f)) and night.tick().has(:mended(:b_f))
 }
 
@@ -302,10 +302,10 @@ test "the desk says that a booked crew is waiting, until it starts or I cancel" 
 test "the desk says that the crew awaits exactly while opening a switch would set it to work" {
   var waits = 0
   play_hasty_nights(app => {
-    would_start = app.night.repair is none and app.night.grid.lit.any(district => {
+    would_start = app.night.mend is none and app.night.grid.lit.any(district => {
       var opened = copy app.night
       opened.open_switch(district)
-      opened.repair is not none
+      opened.mend is not none
     })
 
     var row = Frame.new((80, 1))

@@ -85,8 +85,8 @@ pub fn draw_forecast(edit frame: Frame, row: Int, night: Night) {
     frame.put(3, row, forecast, palette.warning)
   }
 
-  if night.repair is some(repair) {
-    crew = "Crew on {repair.line.title()} until {time_of_day(repair.done_at)}."
+  if night.mend is some(mend) {
+    crew = "Crew on {mend.line.title()} until {time_of_day(mend.done_at)}."
     put_before(edit frame, 76, row, crew, palette.bright)
   } else if night.booking is some(line) and night.grid.fallen.has(line) {
     // A free crew would have started on its line by now, unless both ends are lit.

@@ -111,7 +111,7 @@ fn draw_line(edit frame: Frame, from: Tile, to: Tile, current: Current, minute: 
 // booked, the mark is in parentheses.
 fn mark_strike(edit frame: Frame, night: Night, strike: Strike) {
   line = strike.line_in(night.storm else return)
-  (state, style) = if night.repair?.line == line {
+  (state, style) = if night.mend?.line == line {
     ("[×{strike.key}]", palette.bright)
   } else if night.grid.fallen.has(line) {
     ("×{strike.key}", palette.bad)

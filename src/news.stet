@@ -28,8 +28,8 @@ pub fn Message.is_true_of(self, night: Night) -> Bool {
     :refusal(:resetting(district)) => night.minutes_to_reset(district) > 0
     :refusal(:cut_off(plant)) => not night.grid.is_lit(plant.district)
     :refusal(:crew_beside(district, until)) =>
-      night.endangers_crew(district) and night.repair?.done_at == until
-    :refusal(:crew_busy(until)) => night.repair?.done_at == until
+      night.endangers_crew(district) and night.mend?.done_at == until
+    :refusal(:crew_busy(until)) => night.mend?.done_at == until
     :refusal(:both_ends_live(line)) => night.grid.lit_ends(line) == 2
     :already_dark(district) => not night.grid.is_lit(district)
   }

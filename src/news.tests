@@ -131,9 +131,9 @@ fn is_true_of(night: Night, line: Str) -> Bool {
     }
 
     if line.starts_with("The crew is working beside {title}") {
-      repair = night.repair else return false
-      return night.grid.lit.any(other => repair.line.joins(district, other))
-        and line.ends_with("until {time_of_day(repair.done_at)}.")
+      mend = night.mend else return false
+      return night.grid.lit.any(other => mend.line.joins(district, other))
+        and line.ends_with("until {time_of_day(mend.done_at)}.")
     }
 
     if line.contains("until {title} is lit") or line.starts_with("{title} is already dark") {
@@ -146,7 +146,7 @@ fn is_true_of(night: Night, line: Str) -> Bool {
   }
 
   if line.starts_with("The crew is busy") {
-    return night.repair is some(repair) and line.ends_with("until {time_of_day(repair.done_at)}.")
+    return night.mend is some(mend) and line.ends_with("until {time_of_day(mend.done_at)}.")
   }
 
   if line.starts_with("Both ends are live") {

@@ -43,7 +43,7 @@ pub type Night {
   pub readonly needle: Needle = 0,
   pub readonly grid: Grid,
   pub readonly generators: List<Generator>,
-  pub readonly repair: Repair? = none,
+  pub readonly mend: Mend? = none,
   // The line that the crew will go to as soon as it can.
   pub readonly booking: Line? = none,
   loads: List<Load>,
@@ -67,35 +67,35 @@ pub type Night {
     @storm is some(storm) and any strike: Strike { strike.line_in(storm) == line }
   }
   // The line that the crew is on is down, and never has both ends lit.
-  claim if @repair is some(repair) {
-    @grid.fallen.has(repair.line)
-      and not (@grid.lit.has(repair.line.from) and @grid.lit.has(repair.line.to))
-      and @minute < repair.done_at <= @minute + 20
+  claim if @mend is some(mend) {
+    @grid.fallen.has(mend.line)
+      and not (@grid.lit.has(mend.line.from) and @grid.lit.has(mend.line.to))
+      and @minute < mend.done_at <= @minute + 20
   }
   claim every method { @storm == old @storm }
   // These cover any command that's added later, too.
   claim every pub method except [tick] { @is_same_moment_as(old self) }
   claim every pub method except [tick, open_switch] { @keeps_the_lights_of(old self) }
-  claim every pub method except [tick, open_switch, send_crew] { @repair == old @repair }
+  claim every pub method except [tick, open_switch, send_crew] { @mend == old @mend }
   claim every pub method except [tick, open_switch, book_crew, cancel_booking] {
     @booking == old @booking
   }
   // Unless it's sent, the crew starts only on the line that was booked, with 20 minutes to go. And
   // it never leaves a line early.
   claim every pub method except [send_crew] {
-    if @repair != old @repair and @repair is some(repair) {
-      old @booking == repair.line and repair.done_at == @minute + 20
+    if @mend != old @mend and @mend is some(mend) {
+      old @booking == mend.line and mend.done_at == @minute + 20
     }
   }
   claim every pub method {
-    if old @repair is some(repair) and @minute < repair.done_at { @repair == repair }
+    if old @mend is some(mend) and @minute < mend.done_at { @mend == mend }
   }
   claim every pub method {
     if (old self).is_on_schedule() { @is_on_schedule() }
   }
 
 pub fn Night.new(storm: Storm? = none) -> Night {
-  claim result.storm == storm and result.grid.fallen.is_empty() and result.repair is none
+  claim result.storm == storm and result.grid.fallen.is_empty() and result.mend is none
   claim result.booking is none and result.is_on_schedule()
   claim result.minute == 0 and result.score == 0 and result.grid.lit.is_empty()
   claim every district: District { result.minutes_to_reset(district) == 0 }
@@ -199,8 +199,7 @@ spec fn Night.can_close(self, district: District) -> Bool {
   not @grid.lit.has(district)
     and is_fed_by(@grid.lit, district, @grid.fallen)
     and @resets_at[Int(district)] <= @minute
-    and not (@repair is some(repair)
-      and any other in @grid.lit { repair.line.joins(district, other) })
+    and not (@mend is some(mend) and any other in @grid.lit { mend.line.joins(district, other) })
 }
 
 // Whether this switch would close now. The map marks those that would with ›.
@@ -212,8 +211,8 @@ pub fn Night.is_ready(self, district: District) -> Bool {
 
 // The first reason why this open switch can't be closed.
 pub fn Night.switch_refusal(self, district: District) -> Refusal? {
-  if @repair is some(repair) and @endangers_crew(district) {
-    :crew_beside(district, repair.done_at)
+  if @mend is some(mend) and @endangers_crew(district) {
+    :crew_beside(district, mend.done_at)
   } else if not @grid.reaches(district) {
     if @grid.is_severed(district) { :line_down(district) } else { :no_power(district) }
   } else if @minutes_to_reset(district) > 0 {
@@ -245,7 +244,7 @@ pub spec fn Night.is_after_opening(self, before: Night, district: District) -> B
     and every i, each in @generators {
       if not @cuts_off(each.plant) { each == before.generators[i] }
     }
-    and @has_followed_booking(before.booking, before.repair)
+    and @has_followed_booking(before.booking, before.mend)
 }
 
 // If the crew was only waiting for an end of its booked line to go dark, it starts at once.
@@ -317,12 +316,12 @@ pub fn Night.tick(edit self) -> List<Event> {
 
   // A line falls at its time, and is whole again when the crew is done. Nothing else changes one.
   spec struck = line_falling_at(old @minute + 1, old @storm)
-  spec finished = if (old @repair)?.done_at == old @minute + 1 { (old @repair)?.line } else { none }
+  spec finished = if (old @mend)?.done_at == old @minute + 1 { (old @mend)?.line } else { none }
   claim every line: Line {
     @grid.fallen.has(line) == (struck == line or (old @grid).fallen.has(line) and finished != line)
   }
 
-  claim @has_followed_booking(old @booking, work: if finished is none { old @repair } else { none })
+  claim @has_followed_booking(old @booking, work: if finished is none { old @mend } else { none })
 
   // The newest district trips when the needle hits the bottom, and nothing does at any other time.
   // Any other goes dark only if that, or a strike, leaves it no path.
@@ -380,7 +379,7 @@ pub fn Night.tick(edit self) -> List<Event> {
 
   needle = @swung_needle()
   prove needle == swung
-  if @finish_repair() is some(line) { events.push(:mended(line)) }
+  if @finish_mend() is some(line) { events.push(:mended(line)) }
   if @move_needle(needle) is some(mishap) { events.push(mishap) }
   if line_falling_at(@minute + 1, @storm) is some(line) {
     spec before_strike = @grid

@@ -378,7 +378,7 @@ fn compare_with_lists(storm: Storm?, start: Int, head_start: Size, steps: [Step]
     expect night.grid.lit == closed and night.score == score
     expect District.all.map(district => night.minutes_to_reset(district)) == waits
     expect night.grid.fallen.map(line => keys_of(line)) == down
-    expect night.repair.map(repair => keys_of(repair.line)) == crew.line
+    expect night.mend.map(mend => keys_of(mend.line)) == crew.line
     expect night.booking.map(line => keys_of(line)) == crew.booked
   }
 }
