@@ -7,6 +7,14 @@ pub const mend_minutes = 20
 // What the crew is doing. The line is whole once the clock gets to `done_at`.
 pub data Mend { line: Line, done_at: Int }
 
+// The claims' own words for the crew's two rules. They share nothing with the code, so that one
+// slip can't change both.
+spec fn end_of_mend_begun_at(minute: Int) -> Int { minute + 20 }
+
+spec fn has_both_ends_lit(grid: Grid, line: Line) -> Bool {
+  grid.lit.has(line.from) and grid.lit.has(line.to)
+}
+
 // No line is down before its time, and a booked crew is never left idle: its line is the next to
 // fall, or else it's down and the crew is busy elsewhere or both ends are lit. A tick's steps break
 // this on the way, so it's App that claims it of every night that's played.
@@ -21,7 +29,7 @@ pub spec fn Night.is_on_schedule(self) -> Bool {
       } else if @mend is some(mend) {
         mend.line != line
       } else {
-        @grid.lit.has(line.from) and @grid.lit.has(line.to)
+        has_both_ends_lit(@grid, line)
       }
     }
 }
@@ -29,6 +37,43 @@ pub spec fn Night.is_on_schedule(self) -> Bool {
 // Whether lighting this district would leave both ends of the crew's line lit.
 pub fn Night.endangers_crew(self, district: District) -> Bool {
   @mend is some(mend) and @grid.lit.any(other => mend.line.joins(district, other))
+}
+
+// The first reason why the crew can't start on this fallen line, whether it's sent or booked.
+fn Night.crew_refusal(self, line: Line) -> Refusal? {
+  if @mend is some(mend) {
+    :crew_busy(mend.done_at)
+  } else if @grid.lit_ends(line) == 2 {
+    :both_ends_live(line)
+  } else {
+    none
+  }
+}
+
+spec fn Night.has_just_begun_mend(self, line: Line) -> Bool {
+  @mend is some(mend) and mend.line == line and mend.done_at == end_of_mend_begun_at(@minute)
+}
+
+fn Night.begin_mend(edit self, line: Line) {
+  proved require @grid.fallen.has(line) and @crew_refusal(line) is none
+
+  @mend = Mend { line, done_at: @minute + mend_minutes }
+}
+
+// Returns the line that's mended in this minute. One of its ends is dark, so no light changes.
+fn Night.finish_mend(edit self) -> Line? {
+  claim result == if (old @mend)?.done_at == @minute + 1 { (old @mend)?.line } else { none }
+  claim @mend == if result is none { old @mend } else { none }
+  claim @grid.lit == (old @grid).lit
+  claim every line: Line {
+    @grid.fallen.has(line) == ((old @grid).fallen.has(line) and result != line)
+  }
+
+  mend = try @mend
+  if mend.done_at > @minute + 1 { return none }
+  @grid.mend(mend.line)
+  @mend = none
+  mend.line
 }
 
 // This strike's line, if it's down and the crew isn't on it.
@@ -43,12 +88,8 @@ pub spec fn Night.is_after_sending(self, before: Night, strike: Strike) -> Bool 
   line = strike.line_in(storm)
   if before.mend is none
       and before.grid.fallen.has(line)
-      and not (before.grid.lit.has(line.from) and before.grid.lit.has(line.to)) {
-    @grid == before.grid
-      and @generators == before.generators
-      and @mend is some(mend)
-      and mend.line == line
-      and mend.done_at == @minute + 20
+      and not has_both_ends_lit(before.grid, line) {
+    @grid == before.grid and @generators == before.generators and @has_just_begun_mend(line)
   } else {
     self == before
   }
@@ -60,9 +101,8 @@ pub fn Night.send_crew(edit self, strike: Strike) {
   claim succeeds == (@line_needing_crew(strike) is none)
 
   line = @line_needing_crew(strike) else return
-  if @mend is some(mend) { fail Refusal.crew_busy(mend.done_at) }
-  if @grid.lit_ends(line) == 2 { fail Refusal.both_ends_live(line) }
-  @mend = Mend { line, done_at: @minute + mend_minutes }
+  if @crew_refusal(line) is some(refusal) { fail refusal }
+  @begin_mend(line)
 }
 
 // This strike's line, if it's the next to fall.
@@ -102,7 +142,7 @@ spec fn Night.has_followed_booking(self, booked: Line?, work: Mend?) -> Bool {
   if work is none
       and booked is some(line)
       and @grid.fallen.has(line)
-      and not (@grid.lit.has(line.from) and @grid.lit.has(line.to)) {
+      and not has_both_ends_lit(@grid, line) {
     @booking is none and @mend is some(mend) and mend.line == line and mend.done_at == @minute + 20
   } else {
     @booking == booked and @mend == work
@@ -110,25 +150,17 @@ spec fn Night.has_followed_booking(self, booked: Line?, work: Mend?) -> Bool {
 }
 
 fn Night.take_up_booking(edit self) {
-  line = @booking else return
-  if @mend is none and @grid.fallen.has(line) and @grid.lit_ends(line) < 2 {
-    @mend = Mend { line, done_at: @minute + mend_minutes }
+  if @fallen_booked_line() is some(line) and @crew_refusal(line) is none {
+    @begin_mend(line)
     @booking = none
   }
 }
 
-// Returns the line that's mended in this minute. One of its ends is dark, so no light changes.
-fn Night.finish_mend(edit self) -> Line? {
-  claim result == if (old @mend)?.done_at == @minute + 1 { (old @mend)?.line } else { none }
-  claim @mend == if result is none { old @mend } else { none }
-  claim @grid.lit == (old @grid).lit
-  claim every line: Line {
-    @grid.fallen.has(line) == ((old @grid).fallen.has(line) and result != line)
-  }
+// Whether all that keeps the crew from its booked line is that both ends are lit.
+pub fn Night.is_crew_awaiting_dark_end(self) -> Bool {
+  @fallen_booked_line() is some(line) and @crew_refusal(line) is some(:both_ends_live(_))
+}
 
-  mend = try @mend
-  if mend.done_at > @minute + 1 { return none }
-  @grid.mend(mend.line)
-  @mend = none
-  mend.line
+fn Night.fallen_booked_line(self) -> Line? {
+  if @grid.fallen.has(try @booking) { @booking } else { none }
 }

@@ -309,7 +309,7 @@ test "the desk says that the crew awaits exactly while opening a switch would se
     })
 
     var row = Frame.new((80, 1))
-    desk.draw_forecast(edit row, 0, app.night)
+    desk.draw_crew(edit row, 0, app.night)
     expect row.text().contains("Crew awaits a dark end.") == would_start
     if would_start { waits += 1 }
   })

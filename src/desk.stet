@@ -1,5 +1,5 @@
-// The control desk: the needle on its dial, the storm's forecast, and the selected generator's
-// throttle.
+// The control desk: the needle on its dial, the storm's forecast, the crew, and the selected
+// generator's throttle.
 import extra/tui { Frame, Style }
 import ./drawing { kilowatts, put_before, put_centered }
 import ./generator { Generator }
@@ -76,20 +76,22 @@ fn column_of(needle: Needle) -> Int {
   dial_center + needle * dial_reach / dial_end
 }
 
-// Takes one row, which is empty on the calm night.
+// Takes the left of one row, while there's a strike to come.
 pub fn draw_forecast(edit frame: Frame, row: Int, night: Night) {
-  if night.storm is some(storm) and strike_after(night.minute) is some(strike) {
-    line = strike.line_in(storm)
-    booking = if night.booking == line { "Crew booked." } else { "{strike.key} books the crew." }
-    forecast = "The line {line.title()} falls at {time_of_day(strike.minute)}. {booking}"
-    frame.put(3, row, forecast, palette.warning)
-  }
+  storm = night.storm else return
+  strike = strike_after(night.minute) else return
+  line = strike.line_in(storm)
+  booking = if night.booking == line { "Crew booked." } else { "{strike.key} books the crew." }
+  forecast = "The line {line.title()} falls at {time_of_day(strike.minute)}. {booking}"
+  frame.put(3, row, forecast, palette.warning)
+}
 
+// Takes the right of one row, while the crew is working or waiting.
+pub fn draw_crew(edit frame: Frame, row: Int, night: Night) {
   if night.mend is some(mend) {
     crew = "Crew on {mend.line.title()} until {time_of_day(mend.done_at)}."
     put_before(edit frame, 76, row, crew, palette.bright)
-  } else if night.booking is some(line) and night.grid.fallen.has(line) {
-    // A free crew would have started on its line by now, unless both ends are lit.
+  } else if night.is_crew_awaiting_dark_end() {
     put_before(edit frame, 76, row, "Crew awaits a dark end.", palette.bright)
   }
 }

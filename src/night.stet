@@ -69,8 +69,8 @@ pub type Night {
   // The line that the crew is on is down, and never has both ends lit.
   claim if @mend is some(mend) {
     @grid.fallen.has(mend.line)
-      and not (@grid.lit.has(mend.line.from) and @grid.lit.has(mend.line.to))
-      and @minute < mend.done_at <= @minute + 20
+      and not has_both_ends_lit(@grid, mend.line)
+      and @minute < mend.done_at <= end_of_mend_begun_at(@minute)
   }
   claim every method { @storm == old @storm }
   // These cover any command that's added later, too.
@@ -84,7 +84,7 @@ pub type Night {
   // it never leaves a line early.
   claim every pub method except [send_crew] {
     if @mend != old @mend and @mend is some(mend) {
-      old @booking == mend.line and mend.done_at == @minute + 20
+      old @booking == mend.line and mend.done_at == end_of_mend_begun_at(@minute)
     }
   }
   claim every pub method {

@@ -140,6 +140,7 @@ fn draw_desk(edit board: Frame, app: App) {
   if app.message is some(latest) { put_news(edit board, 16, news.of_message(latest, app.night)) }
   desk.draw_dial(edit board, 17, app.night)
   desk.draw_forecast(edit board, 20, app.night)
+  desk.draw_crew(edit board, 20, app.night)
   desk.draw_throttle(edit board, 21, app.night.generator(app.selected))
 }
 
