@@ -3,10 +3,13 @@ import ./city { District, Plant }
 import ./generator { Generator, Nudge }
 import ./hours { night_minutes, time_of_day }
 import ./load { morning_rush }
-import ./needle { dial_end, zone_of }
+import ./lookahead {
+  after_starting, holds_for, is_trip_coming, runs_before_dawn, will_warm_up, would_hold,
+}
+import ./needle { zone_of }
 import ./news { News }
-import ./night { Night, after_one_tick, mend_minutes }
-import ./storm { Strike, line_falling_at }
+import ./night { Night, mend_minutes }
+import ./storm { Strike }
 
 // The moment to close a switch is given away only while fewer districts than this are lit. After
 // that, judging it is the game.
@@ -14,9 +17,6 @@ const coached_districts = 3
 
 // A switch may hold earlier than this, but the lesson is to wait for the needle.
 const lowest_cue = 200
-
-// By now the worst of a surge is over.
-const minutes_to_look_ahead = 30
 
 // What to say about a needle that's outside the safe band.
 type Warning =
@@ -116,16 +116,6 @@ fn throttle_change(night: Night, plant: Plant, nudge: Nudge) -> Int {
   next.generator(plant).throttle - night.generator(plant).throttle
 }
 
-// With no key pressed, nothing trips in the next `minutes`, or by dawn if that's sooner, and only a
-// strike darkens anything.
-spec fn holds_for(night: Night, minutes: Int) -> Bool {
-  if minutes <= 0 or night.is_over() { return true }
-  next = after_one_tick(night)
-  next.needle > -dial_end
-    and (next.grid.lit == night.grid.lit or line_falling_at(next.minute, night.storm) is not none)
-    and holds_for(next, minutes - 1)
-}
-
 fn wording_of(warning: Warning, night: Night) -> Text {
   match warning {
     :recovering => "The needle is coming back. Let it recover."
@@ -174,41 +164,6 @@ fn plant_to_start(night: Night) -> Plant? {
       and not is_trip_coming(started)
       and will_warm_up(started, plant)
   })
-}
-
-// The night just after this generator's key is pressed, unless that's refused.
-fn after_starting(night: Night, plant: Plant) -> Night? {
-  claim if result is some(started) {
-    started.is_after_starting(night, plant) and started.is_same_moment_as(night)
-  }
-
-  var next = copy night
-  next.start_generator(plant) catch _ { return none }
-  next
-}
-
-// With no key pressed, this generator is running at some time before 06:00.
-spec fn runs_before_dawn(night: Night, plant: Plant) -> Bool {
-  runs_within(night, plant, night_minutes - night.minute)
-}
-
-spec fn runs_within(night: Night, plant: Plant, minutes: Int) -> Bool {
-  if minutes <= 0 or night.is_over() { return false }
-  night.generator(plant).state is :running or runs_within(after_one_tick(night), plant, minutes - 1)
-}
-
-// Plays ahead on a copy, since a strike or a trip can stop a generator before it's ready.
-fn will_warm_up(night: Night, plant: Plant) -> Bool {
-  claim if result { runs_before_dawn(night, plant) }
-
-  var future = copy night
-  while future.generator(plant).state is :warming(_) and not future.is_over() {
-    invariant runs_before_dawn(night, plant) == runs_before_dawn(future, plant)
-
-    _ = future.tick()
-  }
-
-  future.generator(plant).state is :running and not future.is_over()
 }
 
 fn general_advice(night: Night) -> Text {
@@ -270,28 +225,4 @@ fn sends_crew_beside_light(night: Night, strike: Strike) -> Bool {
 
 fn ready_districts(night: Night) -> List<District> {
   District.all.filter(district => night.is_ready(district))
-}
-
-fn would_hold(night: Night, district: District) -> Bool {
-  var future = copy night
-  future.close_switch(district) catch _ { return false }
-  not is_trip_coming(future)
-}
-
-// Plays ahead on a copy, with no key pressed.
-fn is_trip_coming(night: Night) -> Bool {
-  claim result == not holds_for(night, minutes_to_look_ahead)
-  claim if result { not night.grid.lit.is_empty() }
-
-  var future = copy night
-  for minute in 0..minutes_to_look_ahead {
-    invariant holds_for(night, minutes_to_look_ahead)
-      == holds_for(future, minutes_to_look_ahead - minute)
-    invariant future.grid.lit.size <= night.grid.lit.size
-
-    if future.is_over() { break }
-    if future.tick().any(event => event is :tripped(_, _)) { return true }
-  }
-
-  false
 }
