@@ -1,4 +1,5 @@
-// The line of coaching under the desk, which says what most needs doing.
+// The line of coaching under the desk, which says what most needs doing. Each kind of advice is
+// first picked as a value, and then worded.
 import ./city { District, Plant }
 import ./generator { Generator, Nudge }
 import ./hours { night_minutes, time_of_day }
@@ -29,8 +30,28 @@ type Warning =
   // The needle is high.
   | settling
   | throttle_down
+  | close_or_throttle_down
   | select_to_throttle_down(Plant)
   | slowing
+
+// Something that it would pay to do now.
+type Opportunity = start(Plant) | close(District)
+
+// What to say when there's neither a warning nor an opportunity.
+type Tip =
+  | throttle_up_the_mill
+  // Every home is lit.
+  | hold_steady
+  | keep_up_with_the_rush
+  // The generators are giving all that they can.
+  | flat_out
+  | bring_in_another
+  // No switch is ready.
+  | send_crew(Strike)
+  | nothing_to_close
+  // A switch is ready.
+  | throttle_up_and_close
+  | close_a_switch
 
 // `selected` is the generator that has the throttle keys.
 pub fn for_player(night: Night, selected: Plant) -> News {
@@ -38,12 +59,17 @@ pub fn for_player(night: Night, selected: Plant) -> News {
   claim (result.tone is :warning) == (zone_of(night.needle) is not :safe)
 
   if warning_for(night, selected) is some(warning) {
-    return News { text: wording_of(warning, night), tone: :warning }
+    return News { text: warning.wording(), tone: :warning }
   }
 
-  if opening(night) is some(text) { return News { text, tone: :good } }
-  News { text: general_advice(night), tone: :calm }
+  if opportunity_in(night) is some(opportunity) {
+    return News { text: opportunity.wording(), tone: :good }
+  }
+
+  News { text: tip_for(night).wording(), tone: :calm }
 }
+
+// --- Picking the advice ---
 
 fn warning_for(night: Night, selected: Plant) -> Warning? {
   // Doing as a warning says moves a running generator's throttle, and the way that it says.
@@ -51,7 +77,7 @@ fn warning_for(night: Night, selected: Plant) -> Warning? {
     match warning {
       :throttle_up(_) => throttle_change(night, selected, :up) > 0
       :select_to_throttle_up(plant, _) => throttle_change(night, plant, :up) > 0
-      :throttle_down => throttle_change(night, selected, :down) < 0
+      :throttle_down | :close_or_throttle_down => throttle_change(night, selected, :down) < 0
       :select_to_throttle_down(plant) => throttle_change(night, plant, :down) < 0
       :recovering | :shed(_) | :holding | :settling | :slowing => true
     }
@@ -90,7 +116,11 @@ fn warning_for(night: Night, selected: Plant) -> Warning? {
     }
     :high if night.next_needle() < night.needle => :settling
     :high => match plant_to_throttle(night, selected, :down) {
-      some(plant) if plant == selected => :throttle_down
+      some(plant) if plant == selected => if ready_districts(night).is_empty() {
+        :throttle_down
+      } else {
+        :close_or_throttle_down
+      }
       some(plant) => :select_to_throttle_down(plant)
       none => :slowing
     }
@@ -108,44 +138,10 @@ fn can_throttle(generator: Generator, nudge: Nudge) -> Bool {
   generator.state is :running and generator.throttle != if nudge is :up { 100 } else { 0 }
 }
 
-// What one press of an arrow would do to a generator's throttle, if that generator is running.
-fn throttle_change(night: Night, plant: Plant, nudge: Nudge) -> Int {
-  if night.generator(plant).state is not :running { return 0 }
-  var next = copy night
-  next.nudge_throttle(plant, nudge)
-  next.generator(plant).throttle - night.generator(plant).throttle
-}
-
-fn wording_of(warning: Warning, night: Night) -> Text {
-  match warning {
-    :recovering => "The needle is coming back. Let it recover."
-    :throttle_up(none) => "Too little power! Throttle up."
-    :throttle_up(some(newest)) => "Too little power! Throttle up, or {newest.title} will trip."
-    :select_to_throttle_up(plant, none) => "Too little power! Press {plant.key}, then ↑."
-    :select_to_throttle_up(plant, some(newest)) =>
-      "Too little power! Press {plant.key}, then ↑, or {newest.title} will trip."
-    :shed(newest) => {
-      capital = newest.key.upper_ascii()
-      "No power to spare! Press Shift+{capital} to open {newest.title} before it trips."
-    }
-    :holding => "No power to spare, but it will hold. Close nothing yet."
-    :settling => "The needle is still high, but it's coming back."
-    :throttle_down if ready_districts(night).is_empty() => "Too much power! Throttle down."
-    :throttle_down => "Too much power! Close a switch, or throttle down."
-    :select_to_throttle_down(plant) => "Too much power! Press {plant.key}, then ↓."
-    :slowing => "Too much power! The generators are slowing down."
-  }
-}
-
-// Something that it would pay to do now.
-fn opening(night: Night) -> Text? {
-  if plant_to_start(night) is some(plant) {
-    return "Power has reached {plant.title}. Press {plant.key} to start it."
-  }
-
+fn opportunity_in(night: Night) -> Opportunity? {
+  if plant_to_start(night) is some(plant) { return :start(plant) }
   if night.grid.lit.size >= coached_districts or night.needle < lowest_cue { return none }
-  district = try ready_districts(night).first_where(each => would_hold(night, each))
-  "Now! Press {district.key} to light {district.title}."
+  :close(try ready_districts(night).first_where(each => would_hold(night, each)))
 }
 
 // The lowest-numbered generator that's worth starting now.
@@ -166,27 +162,22 @@ fn plant_to_start(night: Night) -> Plant? {
   })
 }
 
-fn general_advice(night: Night) -> Text {
-  is_all_lit = night.grid.lit.size == District.all.size
-  is_flat_out = night.supply() == night.capacity()
+fn tip_for(night: Night) -> Tip {
   if night.grid.lit.is_empty() and night.generator(:old_mill).throttle < 25 {
-    "Hold ↑ to throttle up the Old Mill."
-  } else if is_all_lit and night.minute < morning_rush {
-    "Every home is lit! Hold it steady. The city wakes at {time_of_day(morning_rush)}."
-  } else if is_all_lit {
-    "The kettles are going on. Keep up with them until {time_of_day(night_minutes)}."
+    :throttle_up_the_mill
+  } else if night.grid.lit.size == District.all.size {
+    if night.minute < morning_rush { :hold_steady } else { :keep_up_with_the_rush }
   } else if ready_districts(night).is_empty() and strike_to_mend(night) is some(strike) {
-    "Press {strike.key} to send the crew."
-  } else if is_flat_out and night.generators.any(each => can_bring_in(night, each)) {
-    "Your generators are flat out. Let the surges fade, or bring in another."
-  } else if is_flat_out {
-    "Your generators are flat out. Let the surges fade."
+    :send_crew(strike)
+  } else if night.supply() == night.capacity() {
+    has_another = night.generators.any(each => can_bring_in(night, each))
+    if has_another { :bring_in_another } else { :flat_out }
   } else if ready_districts(night).is_empty() {
-    "Nothing to close yet."
+    :nothing_to_close
   } else if night.generators.any(each => can_throttle(each, :up)) {
-    "Throttle up, and close a switch marked › as the needle swings high."
+    :throttle_up_and_close
   } else {
-    "Close a switch marked › as the needle swings high."
+    :close_a_switch
   }
 }
 
@@ -212,6 +203,68 @@ fn strike_to_mend(night: Night) -> Strike? {
   })
 }
 
+fn ready_districts(night: Night) -> List<District> {
+  District.all.filter(district => night.is_ready(district))
+}
+
+// --- Wording it ---
+
+fn Warning.wording(self) -> Text {
+  match self {
+    :recovering => "The needle is coming back. Let it recover."
+    :throttle_up(none) => "Too little power! Throttle up."
+    :throttle_up(some(newest)) => "Too little power! Throttle up, or {newest.title} will trip."
+    :select_to_throttle_up(plant, none) => "Too little power! Press {plant.key}, then ↑."
+    :select_to_throttle_up(plant, some(newest)) =>
+      "Too little power! Press {plant.key}, then ↑, or {newest.title} will trip."
+    :shed(newest) => {
+      capital = newest.key.upper_ascii()
+      "No power to spare! Press Shift+{capital} to open {newest.title} before it trips."
+    }
+    :holding => "No power to spare, but it will hold. Close nothing yet."
+    :settling => "The needle is still high, but it's coming back."
+    :throttle_down => "Too much power! Throttle down."
+    :close_or_throttle_down => "Too much power! Close a switch, or throttle down."
+    :select_to_throttle_down(plant) => "Too much power! Press {plant.key}, then ↓."
+    :slowing => "Too much power! The generators are slowing down."
+  }
+}
+
+fn Opportunity.wording(self) -> Text {
+  match self {
+    :start(plant) => "Power has reached {plant.title}. Press {plant.key} to start it."
+    :close(district) => "Now! Press {district.key} to light {district.title}."
+  }
+}
+
+fn Tip.wording(self) -> Text {
+  match self {
+    :throttle_up_the_mill => "Hold ↑ to throttle up the Old Mill."
+    :hold_steady =>
+      "Every home is lit! Hold it steady. The city wakes at {time_of_day(morning_rush)}."
+    :keep_up_with_the_rush =>
+      "The kettles are going on. Keep up with them until {time_of_day(night_minutes)}."
+    :flat_out => "Your generators are flat out. Let the surges fade."
+    :bring_in_another => "Your generators are flat out. Let the surges fade, or bring in another."
+    :send_crew(strike) => "Press {strike.key} to send the crew."
+    :nothing_to_close => "Nothing to close yet."
+    :throttle_up_and_close => "Throttle up, and close a switch marked › as the needle swings high."
+    :close_a_switch => "Close a switch marked › as the needle swings high."
+  }
+}
+
+// --- For the claims alone ---
+// The game never calls these. Each tries a key on a copy of the night, which a claim can't do
+// itself, since it can't call a method that edits.
+
+// What one press of an arrow would do to a generator's throttle, if that generator is running.
+fn throttle_change(night: Night, plant: Plant, nudge: Nudge) -> Int {
+  if night.generator(plant).state is not :running { return 0 }
+  var next = copy night
+  next.nudge_throttle(plant, nudge)
+  next.generator(plant).throttle - night.generator(plant).throttle
+}
+
 // Whether one press of this strike's key would put the crew on a line with one lit end, in time to
 // mend it by dawn.
 fn sends_crew_beside_light(night: Night, strike: Strike) -> Bool {
@@ -221,8 +274,4 @@ fn sends_crew_beside_light(night: Night, strike: Strike) -> Bool {
     and next.mend is some(mend)
     and mend.done_at <= night_minutes
     and night.grid.is_lit(mend.line.from) != night.grid.is_lit(mend.line.to)
-}
-
-fn ready_districts(night: Night) -> List<District> {
-  District.all.filter(district => night.is_ready(district))
 }
