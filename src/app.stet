@@ -6,7 +6,7 @@ import ./news { Message }
 import ./night { Night, after_one_tick }
 import ./report { Logbook }
 import ./stopwatch { Stopwatch }
-import ./storm { Storm, Strike, storm_after, storm_count }
+import ./storm { Storm, Strike, storm_after }
 
 pub type Phase = briefing | playing | paused | morning
 
@@ -29,12 +29,11 @@ pub type App {
   pub readonly stopwatch: Stopwatch = Stopwatch.new(),
   pub readonly selected: Plant = :old_mill,
   pub readonly log: Logbook = Logbook.new(),
-  // The best score of the calm night, and then that of each storm.
-  bests: List<Int?>,
+  // The best score of each storm that has been played to the end. The calm night's key is none.
+  bests: Map<Storm?, Int>,
   pub readonly message: Message? = none,
   message_ends: Int = 0,
 }
-  claim @bests.size == storm_count + 1
   claim (@phase is :morning) == @night.is_over()
   claim @night.is_on_schedule()
   // A message is true for as long as it's shown, which is 20 minutes at most.
@@ -53,9 +52,9 @@ pub type App {
   }
 
 pub fn App.new(storm: Storm? = none) -> App {
-  claim result.night.storm == storm and every best in result.bests { best is none }
+  claim result.night.storm == storm and result.bests.is_empty()
 
-  App { night: Night.new(storm), bests: List.filled(storm_count + 1, none) }
+  App { night: Night.new(storm), bests: Map() }
 }
 
 pub fn App.resume(edit self) {
@@ -78,7 +77,7 @@ pub fn App.show_briefing(edit self) {
 pub fn App.keep_time(edit self, now: Duration) { @stopwatch.follow(@phase is :playing, now) }
 
 // The highest score of the earlier nights in this storm that were played to the end.
-pub fn App.best(self) -> Int? { @bests[@night.storm else 0] }
+pub fn App.best(self) -> Int? { @bests.get(@night.storm) }
 
 // The night is a fresh one, and the last counts toward its own storm's best score and no other's.
 spec fn App.is_fresh_after(self, before: App) -> Bool {
@@ -87,12 +86,14 @@ spec fn App.is_fresh_after(self, before: App) -> Bool {
     and @night.grid.lit.is_empty()
     and @night.grid.fallen.is_empty()
     and @night.booking is none
-    and every i, best in before.bests {
+    and every storm: Storm? {
+      best = before.bests.get(storm)
+
       // A night that was abandoned doesn't count, however well it was going.
-      if i == (before.night.storm else 0) and before.night.minute == night_minutes {
-        @bests[i] is some(score) and score == max(best else 0, before.night.score)
+      if storm == before.night.storm and before.night.minute == night_minutes {
+        @bests.get(storm) is some(score) and score == max(best else 0, before.night.score)
       } else {
-        @bests[i] == best
+        @bests.get(storm) == best
       }
     }
 }
@@ -107,17 +108,20 @@ pub fn App.restart(edit self) {
 pub fn App.next_storm(edit self) {
   claim never panics
   claim @is_fresh_after(old self) and @phase is :briefing
-  claim (@night.storm else 0) == (((old @night).storm else 0) + 1) % 10
+
+  // The order is the calm night, storms 1 to 9, and the calm night again.
+  claim match (old @night).storm {
+    none => @night.storm == 1
+    some(9) => @night.storm is none
+    some(before) => @night.storm is some(storm) and storm == before + 1
+  }
 
   self = App { night: Night.new(storm_after(@night.storm)), bests: @bests_with_tonight() }
 }
 
-fn App.bests_with_tonight(self) -> List<Int?> {
+fn App.bests_with_tonight(self) -> Map<Storm?, Int> {
   var bests = copy @bests
-  if @phase is :morning {
-    bests[@night.storm else 0] = max(@best() else 0, @night.score)
-  }
-
+  if @phase is :morning { bests[@night.storm] = max(@best() else 0, @night.score) }
   bests
 }
 

@@ -2,12 +2,18 @@
 import ./city { Line }
 import ./hours { Minute }
 
-pub const storm_count = 9
+const last_storm = 9
 
-pub type Storm = Int where 1 <= it <= storm_count
+pub type Storm = Int where 1 <= it <= last_storm
 
 // The calm night comes between the last storm and the first.
-pub fn storm_after(storm: Storm?) -> Storm? { Storm.of((storm else 0) + 1) }
+pub fn storm_after(storm: Storm?) -> Storm? {
+  match storm {
+    none => 1
+    some(number) if number == last_storm => none
+    some(number) => number + 1
+  }
+}
 
 // Every storm strikes at the same five times. `key` books the crew for the line, or sends it.
 pub table Strike | minute: Minute | key: Char {
