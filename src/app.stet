@@ -23,6 +23,9 @@ pub type Command =
 // The longest that a message stays on the screen.
 const message_minutes = 20
 
+// A message on the screen, which goes when the clock gets to `ends_at` if it hasn't gone before.
+data Notice { message: Message, ends_at: Int }
+
 pub type App {
   pub readonly night: Night,
   pub readonly phase: Phase = :briefing,
@@ -31,14 +34,13 @@ pub type App {
   pub readonly log: Logbook = Logbook.new(),
   // The best score of each storm that has been played to the end. The calm night's key is none.
   bests: Map<Storm?, Int>,
-  pub readonly message: Message? = none,
-  message_ends: Int = 0,
+  notice: Notice? = none,
 }
   claim (@phase is :morning) == @night.is_over()
   claim @night.is_on_schedule()
   // A message is true for as long as it's shown, which is 20 minutes at most.
-  claim if @message is some(message) { message.is_true_of(@night) }
-  claim if @message is not none { @night.minute < @message_ends <= @night.minute + 20 }
+  claim if @notice is some(notice) { notice.message.is_true_of(@night) }
+  claim if @notice is some(notice) { @night.minute < notice.ends_at <= @night.minute + 20 }
   claim every method except [restart, next_storm] { @bests == old @bests }
   // Nothing in the night moves while the clock is stopped.
   claim every pub method except [restart, next_storm] {
@@ -171,17 +173,19 @@ pub fn App.obey(edit self, command: Command) {
 }
 
 spec fn App.has_just_said(self, message: Message) -> Bool {
-  @message == message and @message_ends == @night.minute + 20
+  @notice is some(notice) and notice.message == message and notice.ends_at == @night.minute + 20
 }
 
-// The message is the one from before, with no more time to run, unless that has stopped being true.
+// The message is the one from before, with no more time to run, unless that has run out of time or
+// stopped being true.
 spec fn App.keeps_true_message_of(self, before: App) -> Bool {
-  @message_ends == before.message_ends
-    and if before.message is some(message) and message.is_true_of(@night) {
-      @message == message
-    } else {
-      @message is none
-    }
+  if before.notice is some(notice)
+      and @night.minute < notice.ends_at
+      and notice.message.is_true_of(@night) {
+    @notice == notice
+  } else {
+    @notice is none
+  }
 }
 
 fn App.carry_out(edit self, command: Command) {
@@ -199,7 +203,7 @@ fn App.carry_out(edit self, command: Command) {
     :cancel_booking => @night.cancel_booking()
   }
 
-  @message = if_still_true(@message, @night)
+  @notice = if_still_current(@notice, @night)
   @leave_stopped_generator()
 }
 
@@ -210,12 +214,8 @@ pub fn App.tick(edit self) {
 
   // Unless there's news of this minute, a message stays while it's true and has time to run.
   claim if old @phase is :playing {
-    @message is some(:event(event)) and @has_just_said(:event(event))
-      or if @night.minute < old @message_ends {
-        @keeps_true_message_of(old self)
-      } else {
-        @message is none
-      }
+    @notice?.message is some(:event(event)) and @has_just_said(:event(event))
+      or @keeps_true_message_of(old self)
   }
 
   if @phase is not :playing { return }
@@ -224,21 +224,23 @@ pub fn App.tick(edit self) {
   events = @night.tick()
   @log.record(@night, events)
   if @night.is_over() { @phase = :morning }
-  @message = if @night.minute < @message_ends { if_still_true(@message, @night) } else { none }
+  @notice = if_still_current(@notice, @night)
   if events.last() is some(event) { @announce(:event(event)) }
   @leave_stopped_generator()
 }
 
+pub fn App.message(self) -> Message? { @notice?.message }
+
 fn App.announce(edit self, latest: Message) {
   proved require latest.is_true_of(@night)
 
-  @message = latest
-  @message_ends = @night.minute + message_minutes
+  @notice = Notice { message: latest, ends_at: @night.minute + message_minutes }
 }
 
 // A message is dropped and not just hidden, so that it can't come back if it's true again later.
-fn if_still_true(message: Message?, night: Night) -> Message? {
-  if (try message).is_true_of(night) { message } else { none }
+fn if_still_current(notice: Notice?, night: Night) -> Notice? {
+  Notice { message, ends_at } = try notice
+  if night.minute < ends_at and message.is_true_of(night) { notice } else { none }
 }
 
 // In a collapse, the throttle keys should go on working.

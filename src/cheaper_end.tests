@@ -38,7 +38,7 @@ fn spared_by_opening(app: App, district: District) -> (Int, Int) {
 test "opening an end that a refusal names never leaves me less than opening the other would" {
   var named_ends = Set<District>()
   play_hasty_nights(app => {
-    some(:refusal(:both_ends_live(line))) = app.message else return
+    some(:refusal(:both_ends_live(line))) = app.message() else return
     words = row_of(app, 16)
     for (end, other) in [(line.from, line.to), (line.to, line.from)] {
       if not words.contains(end.title) { continue }

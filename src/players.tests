@@ -127,7 +127,7 @@ test "each minute of a night that's won can be drawn, and the player is kept inf
     if app.night.minute % 3 == 0 { follow_route(edit app, city_route, cue: 500) }
     app.tick()
     night = app.night
-    if app.message is some(latest) { told.add(news.of_message(latest, night).text) }
+    if app.message() is some(latest) { told.add(news.of_message(latest, night).text) }
     told.add(advice.for_player(night, :big_bess).text)
 
     frame = Frame.new((80, 24))

@@ -137,7 +137,7 @@ fn draw_board(edit board: Frame, app: App) {
 }
 
 fn draw_desk(edit board: Frame, app: App) {
-  if app.message is some(latest) { put_news(edit board, 16, news.of_message(latest, app.night)) }
+  if app.message() is some(latest) { put_news(edit board, 16, news.of_message(latest, app.night)) }
   desk.draw_dial(edit board, 17, app.night)
   desk.draw_forecast(edit board, 20, app.night)
   desk.draw_crew(edit board, 20, app.night)

@@ -177,7 +177,7 @@ test "whatever is typed, the screen shows the score, the needle and the news" (
     screen = player.screen()
     expect screen.contains("score {player.app.night.score.with_commas()}\n")
     expect screen.count("▼") == 1
-    if player.app.message is some(latest) {
+    if player.app.message() is some(latest) {
       expect screen.contains(news.of_message(latest, player.app.night).text)
     }
   }
