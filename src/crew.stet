@@ -143,7 +143,7 @@ spec fn Night.has_followed_booking(self, booked: Line?, work: Mend?) -> Bool {
       and booked is some(line)
       and @grid.fallen.has(line)
       and not has_both_ends_lit(@grid, line) {
-    @booking is none and @mend is some(mend) and mend.line == line and mend.done_at == @minute + 20
+    @booking is none and @has_just_begun_mend(line)
   } else {
     @booking == booked and @mend == work
   }
