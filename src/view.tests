@@ -1,11 +1,25 @@
 // The keys, the briefing and the window.
-import ./helpers/keyboard { after_keys, after_moves, down, up }
+import ./helpers/keyboard { after_keys, after_moves, down, full, up }
 
 // Drawing just the board is quicker than going through a session.
 pub fn board_of(app: App) -> Frame {
   var board = Frame.new((80, 24))
   draw_board(edit board, app)
   board
+}
+
+test "the first night in README.md goes as it's shown there" {
+  var player = after_moves([("20:00", full), ("20:10", "")])
+  expect player.screen().lines()[17..23] == [
+    "                                             ▼ ››",
+    "   TRIP  █╍╍╍╍╍╍╍╍╍╍╍╍━━━━━━━━━━━━━━━━━╋━━━━━┃━━━━━━━━━━━╍╍╍╍╍╍╍╍╍╍╍╍█  BLOW",
+    "         demand 0 kW              240 kW spare           supply 240 kW",
+    "",
+    "   1 Old Mill   ██░░░░░░░░░░░░░░░░░░   throttle 100%         240 of 2,400 kW",
+    "                       Now! Press a to light Alder Quay.",
+  ]
+  player.press("a")
+  expect player.header().contains("400 of 13,200 homes lit")
 }
 
 test "the arrows move the throttle, and the mill follows slowly" {
